@@ -1,0 +1,17 @@
+# Notes
+
+## Open questions about the spec
+- **Does the hole that a breath escapes by count in its note?** Here it doesn't, since it has no
+  layer left to lose. Nor do the mouthpiece and the bell. So the notes add up to the ice.
+- **When has a breath "reached" a hole?** Here, when it steps into it. It may pass alongside a hole,
+  and may still leave by the bell after the first chamber has worn through.
+- **May a breath cross a chamber twice?** Here it may not.
+
+## Rules that must always hold
+1. The answer obeys the rules on the sheet, and its final note uses up the last ice.
+2. My puzzle has exactly one solution, down to the order of the chambers and the way out.
+3. I never have to guess: each step follows from the sheet and the steps before it.
+4. The grade is that of the hardest deduction that I need, no more and no less.
+5. The tune climbs, and a lower note always travels farther.
+6. I can read every number in gray print, and the puzzle sheet gives nothing away.
+7. The same grade and number always give the same puzzle, so an answer printed later still fits.
