@@ -1,4 +1,5 @@
 import ./horn { Horn, chamber_name, max_chambers }
+import ./routes { routes_of_length }
 import ./rules { Breath, Exit, Puzzle }
 
 // Its chambers are lettered like this:
@@ -7,6 +8,15 @@ import ./rules { Breath, Exit, Puzzle }
 pub const stub = """
        o
   > o o o )
+  """
+
+//        C E H )
+//   > A B   G J )
+//        D F
+pub const looped = """
+       o o o )
+  > o o   o o )
+       o o
   """
 
 fn chamber_named(name: Str) -> Int {
@@ -28,4 +38,62 @@ pub fn solo(text: Str) -> List<Breath> {
 
 pub fn puzzle_of(drawing: Str, thickness: [Size], notes: [Size]) -> Puzzle {
   Puzzle { horn: Horn.from_drawing(drawing), thickness, notes }
+}
+
+// Makes up a performance by playing the solo backward, so that it's always legal. Each pick chooses
+// a breath. Chambers that none of them crosses are holes from the start.
+pub fn played_backward(drawing: Str, picks: [(u8, u16)]) -> (Puzzle, List<Breath>) {
+  horn = Horn.from_drawing(drawing)
+  var thickness: List<Size> = List.filled(horn.size(), 0), breaths = List<Breath>()
+  for (length, pick) in picks {
+    choices = routes_of_length(horn, 1 + Int(length) % 6).filter(breath => {
+      :hole(hole) = breath.exit else return true
+      thickness[hole] == 0 and not breath.chambers.has(hole)
+    })
+
+    if choices.is_empty() { continue }
+    breath = choices[Int(pick) % choices.size]
+    for chamber in breath.chambers { thickness[chamber] += 1 }
+    breaths.insert(0, breath)
+  }
+
+  (Puzzle { horn, thickness, notes: breaths.map(breath => breath.chambers.size) }, breaths)
+}
+
+// The slow and obvious model: it tries every step of every breath in turn, by the sheet's words.
+pub fn every_solution(puzzle: Puzzle) -> List<List<Breath>> {
+  var found = List<List<Breath>>()
+  explore(puzzle, puzzle.thickness, [], [], edit found)
+  found
+}
+
+fn explore(
+  puzzle: Puzzle,
+  ice: [Size],
+  done: [Breath],
+  walk: [Int],
+  edit found: List<List<Breath>>,
+) {
+  if done.size == puzzle.notes.size {
+    if ice.sum() == 0 { found.push(done) }
+    return
+  }
+
+  horn = puzzle.horn
+  here = if walk.last() is some(last) { horn.chambers[last] } else { horn.mouthpiece }
+  is_spent = walk.size == puzzle.notes[done.size]
+  if is_spent and horn.bell.any(spot => spot.touches(here)) {
+    explore(puzzle, ice, done + [Breath { chambers: walk, exit: :bell }], [], edit found)
+  }
+
+  for next, spot in horn.chambers {
+    if not spot.touches(here) or walk.has(next) { continue }
+    if is_spent and ice[next] == 0 {
+      explore(puzzle, ice, done + [Breath { chambers: walk, exit: :hole(next) }], [], edit found)
+    } else if not is_spent and ice[next] > 0 {
+      var thinner = copy ice
+      thinner[next] -= 1
+      explore(puzzle, thinner, done, walk + [next], edit found)
+    }
+  }
 }
