@@ -10,13 +10,19 @@ pub const stub = """
   > o o o )
   """
 
-//        C E H )
-//   > A B   G J )
-//        D F
-pub const looped = """
+//        C F J )
+//   > A B E H L )
+//        D G K )
+pub const comb = """
        o o o )
-  > o o   o o )
-       o o
+  > o o o o o )
+       o o o )
+  """
+
+pub const looped = """
+     o o o o )
+  > o   o   o )
+     o o o o )
   """
 
 fn chamber_named(name: Str) -> Int {
@@ -46,7 +52,7 @@ pub fn played_backward(drawing: Str, picks: [(u8, u16)]) -> (Puzzle, List<Breath
   horn = Horn.from_drawing(drawing)
   var thickness: List<Size> = List.filled(horn.size(), 0), breaths = List<Breath>()
   for (length, pick) in picks {
-    choices = routes_of_length(horn, 1 + Int(length) % 6).filter(breath => {
+    choices = routes_of_length(horn, 1 + Int(length) % 7).filter(breath => {
       :hole(hole) = breath.exit else return true
       thickness[hole] == 0 and not breath.chambers.has(hole)
     })

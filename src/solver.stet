@@ -4,6 +4,12 @@ import ./chambers { Chambers }
 import ./notebook { Notebook }
 import ./rules { Breath, Puzzle }
 
+pub type Grade = easy | medium | hard
+
+// The most routes that a player is asked to hold in mind for one breath.
+const max_fork_routes = 3
+const max_clash_routes = 4
+
 pub type Step =
   // The shortest way in to each of these chambers and out again is longer than the note.
   | too_far(turn: Int, chambers: Chambers)
@@ -12,13 +18,34 @@ pub type Step =
   // The chamber's layers are all accounted for, so these other breaths miss it.
   | used_up(chamber: Int, turns: List<Int>)
   | only_route(turn: Int, route: Route)
+  // The breath's few routes all escape by this chamber, so it had worn through by then.
+  | squeak(turn: Int, routes: List<Route>, hole: Chambers)
+  // Whichever of its few routes the breath took, it crossed these chambers and missed those.
+  | fork(turn: Int, routes: List<Route>, crosses: Chambers, avoids: Chambers)
+  // This route can't be played along with any of another breath's few routes.
+  | clash(turn: Int, route: Route, other: Int, other_routes: List<Route>)
+
+pub fn Step.grade(self) -> Grade {
+  match self {
+    :too_far(_, _) | :needs_all(_, _) | :used_up(_, _) | :only_route(_, _) => :easy
+    :squeak(_, _, _) | :fork(_, _, _, _) => :medium
+    :clash(_, _, _, _) => :hard
+  }
+}
 
 // `answer` is none if the deductions ran out first, and `undecided` measures how much was left.
 pub data Attempt { steps: List<Step>, answer: List<Breath>?, undecided: Int }
 
-pub fn solve(puzzle: Puzzle, atlas: Atlas) -> Attempt {
+// A harder step is only taken when no easier one is left, and no step spoils another. So the
+// hardest step that was taken is one that no player can get around with easier ones.
+pub fn Attempt.grade(self) -> Grade {
+  @steps.map(step => step.grade()).max_by(grade => Int(grade)) else :easy
+}
+
+// Uses no deduction that's harder than `limit`.
+pub fn solve(puzzle: Puzzle, atlas: Atlas, limit: Grade) -> Attempt {
   var notebook = Notebook(puzzle, atlas), steps = List<Step>()
-  while next_step(edit notebook, atlas) is some(step) {
+  while next_step(edit notebook, atlas, limit) is some(step) {
     apply(edit notebook, atlas, step)
     steps.push(step)
   }
@@ -40,11 +67,15 @@ pub fn solve(puzzle: Puzzle, atlas: Atlas) -> Attempt {
 }
 
 // The easiest deduction that would add something to the notebook.
-fn next_step(edit notebook: Notebook, atlas: Atlas) -> Step? {
+fn next_step(edit notebook: Notebook, atlas: Atlas, limit: Grade) -> Step? {
   if (tally(notebook) else too_far(notebook, atlas)) is some(step) { return step }
 
   notebook.strike_routes()
-  only_route(notebook, atlas)
+  if only_route(notebook, atlas) is some(step) { return step }
+  if limit is :easy { return none }
+  if (squeak(notebook) else fork(notebook, atlas)) is some(step) { return step }
+  if limit is :medium { return none }
+  clash(notebook)
 }
 
 fn apply(edit notebook: Notebook, atlas: Atlas, step: Step) {
@@ -59,6 +90,11 @@ fn apply(edit notebook: Notebook, atlas: Atlas, step: Step) {
     }
     :only_route(turn, route) =>
       notebook.mark(turn, crosses: route.crosses, avoids: atlas.all.minus(route.crosses))
+    :squeak(turn, _, hole) => for later in turn..notebook.breaths.size {
+      notebook.mark(later, crosses: nothing, avoids: hole)
+    }
+    :fork(turn, _, crosses, avoids) => notebook.mark(turn, crosses, avoids)
+    :clash(turn, route, _, _) => notebook.breaths[turn].routes.retain(kept => kept != route)
   }
 }
 
@@ -117,4 +153,73 @@ fn only_route(notebook: Notebook, atlas: Atlas) -> Step? {
   }
 
   none
+}
+
+fn squeak(notebook: Notebook) -> Step? {
+  for turn, marks in reverse notebook.breaths {
+    if not 1 <= marks.routes.size <= max_fork_routes { continue }
+
+    hole = marks.routes[0].hole
+    is_news = notebook.breaths[turn..].any(later => not later.avoids.has_all(hole))
+    if is_news and marks.routes.all(route => route.hole == hole) {
+      return :squeak(turn, marks.routes, hole)
+    }
+  }
+
+  none
+}
+
+fn fork(notebook: Notebook, atlas: Atlas) -> Step? {
+  for turn, marks in reverse notebook.breaths {
+    if not 2 <= marks.routes.size <= max_fork_routes { continue }
+
+    var crosses = atlas.all.minus(marks.decided()), avoids = crosses
+    for route in marks.routes {
+      crosses = crosses.among(route.crosses)
+      avoids = avoids.minus(route.crosses)
+    }
+
+    if not crosses.plus(avoids).is_empty() { return :fork(turn, marks.routes, crosses, avoids) }
+  }
+
+  none
+}
+
+fn clash(notebook: Notebook) -> Step? {
+  for turn, marks in reverse notebook.breaths {
+    if not 2 <= marks.routes.size <= max_clash_routes { continue }
+
+    for other, other_marks in reverse notebook.breaths {
+      rivals = other_marks.routes
+      if other == turn or not 1 <= rivals.size <= max_clash_routes { continue }
+
+      for route in marks.routes {
+        if rivals.all(rival => are_at_odds(notebook, (turn, route), (other, rival))) {
+          return :clash(turn, route, other, rivals)
+        }
+      }
+    }
+  }
+
+  none
+}
+
+// Whether the later of two breaths would cross the hole that the earlier escaped by, or the two
+// would melt some chamber too much or too little, whatever the rest do.
+fn are_at_odds(notebook: Notebook, a: (Int, Route), b: (Int, Route)) -> Bool {
+  (earlier, later) = if a.0 < b.0 { (a.1, b.1) } else { (b.1, a.1) }
+  if later.crosses.meets(earlier.hole) { return true }
+
+  for chamber, layers in notebook.thickness {
+    var least = Int(earlier.crosses.has(chamber)) + Int(later.crosses.has(chamber)), most = least
+    for turn, marks in notebook.breaths {
+      if turn == a.0 or turn == b.0 { continue }
+      least += Int(marks.crosses.has(chamber))
+      most += Int(not marks.avoids.has(chamber))
+    }
+
+    if not least <= layers <= most { return true }
+  }
+
+  false
 }

@@ -1,6 +1,7 @@
-import ./helpers { every_solution, looped, played_backward, puzzle_of, solo, stub }
+import random
+import ./helpers { every_solution, comb, looped, played_backward, puzzle_of, solo, stub }
 
-fn attempt(puzzle: Puzzle) -> Attempt { solve(puzzle, Atlas(puzzle.horn, 9)) }
+fn attempt(puzzle: Puzzle) -> Attempt { solve(puzzle, Atlas(puzzle.horn, 9), :hard) }
 
 test "solves a puzzle by distances and tallies" {
   result = attempt(puzzle_of(stub, [3, 2, 2, 1], [4, 3, 1]))
@@ -22,16 +23,59 @@ fn Step.is_true_of(self, solution: [Breath], atlas: Atlas) -> Bool {
     :needs_all(chamber, turns) => turns.all(turn => solution[turn].chambers.has(chamber))
     :used_up(chamber, turns) => not turns.any(turn => solution[turn].chambers.has(chamber))
     :only_route(turn, route) => solution[turn] == atlas.breath(route)
+    :squeak(turn, _, hole) => solution[turn].exit is :hole(exit) and hole == Chambers.one(exit)
+    :fork(turn, _, crosses, avoids) => {
+      crossed = Chambers.of(solution[turn].chambers)
+      crossed.has_all(crosses) and not crossed.meets(avoids)
+    }
+    :clash(turn, route, _, _) => solution[turn] != atlas.breath(route)
   }
 }
 
-test "no step is a guess: each is true of every solution" (picks: [(u8, u16); 5]) {
-  (puzzle, played) = played_backward(looped, picks)
-  atlas = Atlas(puzzle.horn, 6)
+// Returns the steps, having checked each against all the solutions that the slow model finds.
+fn checked_steps(drawing: Str, picks: [(u8, u16)]) -> List<Step> {
+  (puzzle, played) = played_backward(drawing, picks)
+  atlas = Atlas(puzzle.horn, 7)
   solutions = every_solution(puzzle)
   expect solutions.has(played)
 
-  result = solve(puzzle, atlas)
+  result = solve(puzzle, atlas, :hard)
   expect solutions.all(solution => result.steps.all(step => step.is_true_of(solution, atlas)))
   if result.answer is some(answer) { expect solutions == [answer] }
+  result.steps
+}
+
+test "no step is a guess: each is true of every solution" (picks: [(u8, u16); 5]) {
+  _ = checked_steps(each(comb, looped), picks)
+}
+
+test "the same, on enough climbing tunes to try the harder steps often" {
+  var rng = random.new(1), steps = List<Step>()
+  for _ in 0..1000 {
+    steps += checked_steps(
+      looped,
+      List.filled_by(5, i => (u8(rng.between(i, i + 2)), u16(rng.below(999)))),
+    )
+  }
+
+  expect steps.count(step => step is :squeak(_, _, _)) >= 10
+  expect steps.count(step => step is :fork(_, _, _, _)) >= 10
+  expect steps.count(step => step is :clash(_, _, _, _)) >= 10
+}
+
+test "a squeak shows that later breaths missed its hole, but only if it had no other way out" {
+  puzzle = puzzle_of(stub, [3, 3, 1, 2], [3, 3, 3])
+  atlas = Atlas(puzzle.horn, 3)
+  [by_d, by_bell, _] = atlas.by_length[3] else panic("ABC-D, ABD-bell and ABD-C")
+  var notebook = Notebook(puzzle, atlas)
+
+  notebook.breaths[1].routes = [by_d, by_bell]
+  expect squeak(notebook) is none
+
+  notebook.breaths[1].routes = [by_d]
+  step = Step.squeak(1, [by_d], Chambers.one(3))
+  expect squeak(notebook) == step
+
+  apply(edit notebook, atlas, step)
+  expect notebook.breaths.map(marks => marks.avoids.names().join("")) == ["", "D", "D"]
 }
