@@ -1,9 +1,11 @@
-import ./helpers { solo, stub }
+import ./helpers { stub }
 
-test "knows a horn's neighbors, and the routes that could be played" {
-  atlas = Atlas(Horn.from_drawing(stub), 4)
+test "knows a horn's neighbors and distances" {
+  atlas = Atlas(Horn.from_drawing(stub))
   expect atlas.around(atlas.rim).names() == ["B", "C"]
   expect atlas.around(atlas.inlets).names() == ["B"]
-  expect atlas.by_length[3].map(route => atlas.breath(route)) == solo("ABC-D ABD-bell ABD-C")
-  expect atlas.by_length[3].map(route => route.hole.names().join("")) == ["D", "", "C"]
+
+  without_c = atlas.all.minus(Chambers.one(2))
+  expect atlas.spread(atlas.inlets, without_c, 4).map(ring => ring.names().join(""))
+    == ["A", "AB", "ABD", "ABD"]
 }

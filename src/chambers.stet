@@ -37,14 +37,20 @@ pub fn Chambers.meets(self, other: Chambers) -> Bool { not @among(other).is_empt
 pub fn Chambers.is_empty(self) -> Bool { @bits == 0 }
 pub fn Chambers.size(self) -> Int { @bits.count_ones() }
 
-pub fn Chambers.names(self) -> List<Text> {
-  var names = List<Text>()
-  for chamber in 0..max_chambers {
-    if @has(chamber) { names.push(chamber_name(chamber)) }
-  }
+pub type Members { left: u32 }
 
-  names
+pub Members is Iterator {
+  fn next(edit self) -> Int? {
+    if @left == 0 { return none }
+    chamber = @left.trailing_zeros()
+    @left &= @left - 1
+    chamber
+  }
 }
+
+pub fn Chambers.members(self) -> Members { Members { left: @bits } }
+
+pub fn Chambers.names(self) -> List<Text> { @members().map(chamber => "{chamber_name(chamber)}") }
 
 test "acts as a Set does" (left: List<u8>, right: List<u8>) {
   (a, b) = (left.map(n => Int(n) % max_chambers), right.map(n => Int(n) % max_chambers))

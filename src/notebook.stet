@@ -1,25 +1,25 @@
 // What a player has penciled in so far, and what can be read straight off those marks.
-import ./atlas { Atlas, Route }
+import ./atlas { Atlas }
 import ./chambers { Chambers }
-import ./rules { Puzzle }
+import ./rules { Breath, Exit, Puzzle }
 
-// What's known of one breath. `routes` may still hold some that the marks rule out, until
-// `strike_routes` is next called.
+// `hole` holds the chamber that the breath escapes by, and is empty if it leaves by the bell.
+pub data Route { breath: Breath, crosses: Chambers, hole: Chambers }
+
+// What's known of one breath. `routes` are those that fitted when `list_routes` was last called.
 pub data Marks {
   note: Size,
   crosses: Chambers = Chambers.empty(),
   avoids: Chambers = Chambers.empty(),
-  routes: List<Route>,
+  struck: List<Route> = [],
+  routes: List<Route> = [],
 }
 
 // A breath is known by its turn, which is its index in `breaths`.
 pub data Notebook { thickness: List<Size>, breaths: List<Marks> }
 
-pub fn Notebook.new(puzzle: Puzzle, atlas: Atlas) -> Notebook {
-  Notebook {
-    thickness: puzzle.thickness,
-    breaths: puzzle.notes.map(note => Marks { note, routes: atlas.by_length[note] }),
-  }
+pub fn Notebook.new(puzzle: Puzzle) -> Notebook {
+  Notebook { thickness: puzzle.thickness, breaths: puzzle.notes.map(note => Marks { note }) }
 }
 
 pub fn Marks.decided(self) -> Chambers { @crosses.plus(@avoids) }
@@ -56,16 +56,51 @@ pub fn Notebook.possible_holes(self, turn: Int) -> Chambers {
   })
 }
 
-// Drops the routes that go against the marks, or that escape where there can't yet be a hole.
-pub fn Notebook.strike_routes(edit self) {
+// Item n holds the chambers from which this breath could get out within n more.
+pub fn Notebook.ways_out(self, atlas: Atlas, turn: Int) -> List<Chambers> {
+  marks = @breaths[turn]
+  exits = atlas.rim.plus(atlas.around(@possible_holes(turn)))
+  atlas.spread(exits, atlas.all.minus(marks.avoids), marks.note)
+}
+
+// Lists each breath's routes again, but gives up on a breath once it has found `enough`.
+pub fn Notebook.list_routes(edit self, atlas: Atlas, enough: Int) {
   for turn in 0..@breaths.size {
-    holes = @possible_holes(turn)
-    edit marks = @breaths[turn]
-    (crosses, avoids) = (marks.crosses, marks.avoids)
-    marks.routes.retain(route => {
-      route.crosses.has_all(crosses)
-        and not route.crosses.meets(avoids)
-        and holes.has_all(route.hole)
-    })
+    var search = Search { holes: @possible_holes(turn), ways_out: @ways_out(atlas, turn), enough }
+    search.extend(atlas, @breaths[turn], Chambers.empty(), atlas.inlets)
+    @breaths[turn].routes = take search.found
   }
+}
+
+type Search {
+  holes: Chambers,
+  ways_out: List<Chambers>,
+  enough: Int,
+  walk: List<Int> = [],
+  found: List<Route> = [],
+}
+
+// Tries each of `next` as the next chamber of the walk, which has covered `crossed` so far.
+fn Search.extend(edit self, atlas: Atlas, marks: Marks, crossed: Chambers, next: Chambers) {
+  left = marks.note - @walk.size
+  if marks.crosses.minus(crossed).size() > left { return }
+  if left == 0 {
+    last = @walk.last() else return
+    if atlas.rim.has(last) { @finish(marks, crossed, :bell) }
+    for hole in next.among(@holes).minus(crossed).members() { @finish(marks, crossed, :hole(hole)) }
+    return
+  }
+
+  for chamber in next.among(@ways_out[left - 1]).minus(crossed).members() {
+    if @found.size >= @enough { return }
+    @walk.push(chamber)
+    @extend(atlas, marks, crossed.plus(Chambers.one(chamber)), atlas.neighbors[chamber])
+    _ = @walk.pop()
+  }
+}
+
+fn Search.finish(edit self, marks: Marks, crosses: Chambers, exit: Exit) {
+  hole = if exit is :hole(chamber) { Chambers.one(chamber) } else { Chambers.empty() }
+  route = Route { breath: Breath { chambers: @walk, exit }, crosses, hole }
+  if not marks.struck.has(route) { @found.push(route) }
 }

@@ -1,7 +1,7 @@
 // Solves a puzzle as a person would, by one small deduction after another. It never guesses.
-import ./atlas { Atlas, Route }
+import ./atlas { Atlas }
 import ./chambers { Chambers }
-import ./notebook { Notebook }
+import ./notebook { Notebook, Route }
 import ./rules { Breath, Puzzle }
 
 pub type Grade = easy | medium | hard
@@ -33,8 +33,8 @@ pub fn Step.grade(self) -> Grade {
   }
 }
 
-// `answer` is none if the deductions ran out first, and `undecided` measures how much was left.
-pub data Attempt { steps: List<Step>, answer: List<Breath>?, undecided: Int }
+// `answer` is none if the deductions ran out first.
+pub data Attempt { steps: List<Step>, answer: List<Breath>? }
 
 // A harder step is only taken when no easier one is left, and no step spoils another. So the
 // hardest step that was taken is one that no player can get around with easier ones.
@@ -43,34 +43,24 @@ pub fn Attempt.grade(self) -> Grade {
 }
 
 // Uses no deduction that's harder than `limit`.
-pub fn solve(puzzle: Puzzle, atlas: Atlas, limit: Grade) -> Attempt {
-  var notebook = Notebook(puzzle, atlas), steps = List<Step>()
+pub fn solve(puzzle: Puzzle, limit: Grade) -> Attempt {
+  atlas = Atlas(puzzle.horn)
+  var notebook = Notebook(puzzle), steps = List<Step>()
   while next_step(edit notebook, atlas, limit) is some(step) {
     apply(edit notebook, atlas, step)
     steps.push(step)
   }
 
-  is_finished = notebook.breaths.all(marks => marks.routes.size == 1)
-  breaths = if is_finished {
-    notebook.breaths.map(marks => atlas.breath(marks.routes[0]))
-  } else {
-    []
-  }
-
-  Attempt {
-    steps,
-    answer: if is_finished and puzzle.is_solved_by(breaths) { breaths } else { none },
-    undecided: notebook.breaths.sum(marks => {
-      atlas.all.minus(marks.decided()).size() + Int(marks.routes.size != 1)
-    }),
-  }
+  breaths =
+    notebook.breaths.filter_map(marks => if marks.routes is [route] { route.breath } else { none })
+  Attempt { steps, answer: if puzzle.is_solved_by(breaths) { breaths } else { none } }
 }
 
 // The easiest deduction that would add something to the notebook.
 fn next_step(edit notebook: Notebook, atlas: Atlas, limit: Grade) -> Step? {
   if (tally(notebook) else too_far(notebook, atlas)) is some(step) { return step }
 
-  notebook.strike_routes()
+  notebook.list_routes(atlas, enough: max(max_fork_routes, max_clash_routes) + 1)
   if only_route(notebook, atlas) is some(step) { return step }
   if limit is :easy { return none }
   if (squeak(notebook) else fork(notebook, atlas)) is some(step) { return step }
@@ -94,7 +84,7 @@ fn apply(edit notebook: Notebook, atlas: Atlas, step: Step) {
       notebook.mark(later, crosses: nothing, avoids: hole)
     }
     :fork(turn, _, crosses, avoids) => notebook.mark(turn, crosses, avoids)
-    :clash(turn, route, _, _) => notebook.breaths[turn].routes.retain(kept => kept != route)
+    :clash(turn, route, _, _) => notebook.breaths[turn].struck.push(route)
   }
 }
 
@@ -120,11 +110,8 @@ fn too_far(notebook: Notebook, atlas: Atlas) -> Step? {
     undecided = atlas.all.minus(marks.decided())
     if undecided.is_empty() { continue }
 
-    open = atlas.all.minus(marks.avoids)
-    exits = atlas.rim.plus(atlas.around(notebook.possible_holes(turn)))
-    way_in = spread(atlas, atlas.inlets, open, marks.note)
-    way_out = spread(atlas, exits, open, marks.note)
-
+    way_in = atlas.spread(atlas.inlets, atlas.all.minus(marks.avoids), marks.note)
+    way_out = notebook.ways_out(atlas, turn)
     var beyond = undecided
     for steps_in in 0..marks.note {
       beyond = beyond.minus(way_in[steps_in].among(way_out[marks.note - 1 - steps_in]))
@@ -134,17 +121,6 @@ fn too_far(notebook: Notebook, atlas: Atlas) -> Step? {
   }
 
   none
-}
-
-// Item n holds the open chambers that are at most n steps from `start`, by way of open chambers.
-fn spread(atlas: Atlas, start: Chambers, open: Chambers, count: Size) -> List<Chambers> {
-  var rings = List<Chambers>(), reached = start.among(open)
-  for _ in 0..count {
-    rings.push(reached)
-    reached = reached.plus(atlas.around(reached).among(open))
-  }
-
-  rings
 }
 
 fn only_route(notebook: Notebook, atlas: Atlas) -> Step? {

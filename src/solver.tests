@@ -1,14 +1,13 @@
 import random
 import ./helpers { every_solution, comb, looped, played_backward, puzzle_of, solo, stub }
 
-fn attempt(puzzle: Puzzle) -> Attempt { solve(puzzle, Atlas(puzzle.horn, 9), :hard) }
+fn attempt(puzzle: Puzzle) -> Attempt { solve(puzzle, :hard) }
 
 test "solves a puzzle by distances and tallies" {
   result = attempt(puzzle_of(stub, [3, 2, 2, 1], [4, 3, 1]))
   expect result.answer == solo("ABCD-bell ABC-D A-B")
   expect result.steps[..2]
     == [Step.needs_all(0, [0, 1, 2]), Step.too_far(2, Chambers.of([1, 2, 3]))]
-  expect result.undecided == 0
 }
 
 test "gives no answer if there are two, or none" {
@@ -17,30 +16,29 @@ test "gives no answer if there are two, or none" {
 }
 
 // Whether the step is true of this solution.
-fn Step.is_true_of(self, solution: [Breath], atlas: Atlas) -> Bool {
+fn Step.is_true_of(self, solution: [Breath]) -> Bool {
   match self {
     :too_far(turn, chambers) => not solution[turn].chambers.any(chamber => chambers.has(chamber))
     :needs_all(chamber, turns) => turns.all(turn => solution[turn].chambers.has(chamber))
     :used_up(chamber, turns) => not turns.any(turn => solution[turn].chambers.has(chamber))
-    :only_route(turn, route) => solution[turn] == atlas.breath(route)
+    :only_route(turn, route) => solution[turn] == route.breath
     :squeak(turn, _, hole) => solution[turn].exit is :hole(exit) and hole == Chambers.one(exit)
     :fork(turn, _, crosses, avoids) => {
       crossed = Chambers.of(solution[turn].chambers)
       crossed.has_all(crosses) and not crossed.meets(avoids)
     }
-    :clash(turn, route, _, _) => solution[turn] != atlas.breath(route)
+    :clash(turn, route, _, _) => solution[turn] != route.breath
   }
 }
 
 // Returns the steps, having checked each against all the solutions that the slow model finds.
 fn checked_steps(drawing: Str, picks: [(u8, u16)]) -> List<Step> {
   (puzzle, played) = played_backward(drawing, picks)
-  atlas = Atlas(puzzle.horn, 7)
   solutions = every_solution(puzzle)
   expect solutions.has(played)
 
-  result = solve(puzzle, atlas, :hard)
-  expect solutions.all(solution => result.steps.all(step => step.is_true_of(solution, atlas)))
+  result = solve(puzzle, :hard)
+  expect solutions.all(solution => result.steps.all(step => step.is_true_of(solution)))
   if result.answer is some(answer) { expect solutions == [answer] }
   result.steps
 }
@@ -65,9 +63,13 @@ test "the same, on enough climbing tunes to try the harder steps often" {
 
 test "a squeak shows that later breaths missed its hole, but only if it had no other way out" {
   puzzle = puzzle_of(stub, [3, 3, 1, 2], [3, 3, 3])
-  atlas = Atlas(puzzle.horn, 3)
-  [by_d, by_bell, _] = atlas.by_length[3] else panic("ABC-D, ABD-bell and ABD-C")
-  var notebook = Notebook(puzzle, atlas)
+  atlas = Atlas(puzzle.horn)
+  var notebook = Notebook(puzzle)
+  notebook.list_routes(atlas, enough: 9)
+  routes = copy notebook.breaths[2].routes
+  expect routes.map(route => route.breath) == solo("ABC-D ABD-bell ABD-C")
+  (by_d, by_bell) = (routes[0], routes[1])
+  notebook.breaths[2].routes = []
 
   notebook.breaths[1].routes = [by_d, by_bell]
   expect squeak(notebook) is none
