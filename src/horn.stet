@@ -26,7 +26,7 @@ pub fn Horn.from_drawing(drawing: Str) -> Horn {
   Horn { mouthpiece, chambers: spots_of(drawing, 'o'), bell: spots_of(drawing, ')') }
 }
 
-fn spots_of(drawing: Str, symbol: u8) -> List<Spot> {
+pub fn spots_of(drawing: Str, symbol: u8) -> List<Spot> {
   var spots = List<Spot>()
   for row, line in drawing.lines() {
     for column, byte in line.bytes {

@@ -1,0 +1,124 @@
+// Composes puzzles. It keeps a few drafts, gives each some earlier breaths to try, and carries on
+// with the most promising of those that the solver can still work out.
+//
+// Any change here, or to the molds or the solver, changes which puzzle each number gives.
+import random
+import ./draft { Draft }
+import ./horn { Spot }
+import ./molds { Mold, molds_for }
+import ./rules { Breath, Puzzle }
+import ./solver { Attempt, Grade, Step, solve }
+
+const drafts_kept = 30
+const tries_per_note = 3000
+
+pub type Number = Int where it >= 1
+
+pub data Composition {
+  grade: Grade,
+  number: Number,
+  horn_name: Text,
+  puzzle: Puzzle,
+  answer: List<Breath>,
+  steps: List<Step>,
+}
+
+// `opening` is roughly the first note.
+data Plan { note_count: Int, opening: Int, fewest_chambers: Int, fewest_at_bell: Int }
+
+table plan_for(grade: Grade) -> Plan {
+  :easy   => Plan { note_count: 5, opening: 9, fewest_chambers: 14, fewest_at_bell: 2 }
+  :medium => Plan { note_count: 6, opening: 11, fewest_chambers: 18, fewest_at_bell: 3 }
+  :hard   => Plan { note_count: 7, opening: 12, fewest_chambers: 20, fewest_at_bell: 3 }
+}
+
+pub fn compose(grade: Grade, number: Number) -> Composition {
+  var rng = random.stream(number, Int(grade))
+  molds = molds_for(grade)
+  mold = molds[(number - 1) % molds.size]
+  plan = plan_for(grade)
+
+  // A run that ends with nothing good enough starts over.
+  loop {
+    var drafts: List<Draft> = [Draft.empty()]
+    ending = rng.between(1, 3)
+    for turn in reverse 0..plan.note_count {
+      aim = plan.opening - (plan.opening - ending) * turn / (plan.note_count - 1)
+      drafts = lengthen(drafts, mold, grade, aim, turn, edit rng)
+    }
+
+    for draft in drafts {
+      if draft.chambers.size < plan.fewest_chambers or at_bell(draft, mold) < plan.fewest_at_bell {
+        continue
+      }
+
+      puzzle = draft.puzzle(mold)
+      attempt = solve(puzzle, grade)
+      if attempt.answer is some(answer) and attempt.grade() == grade {
+        return Composition {
+          grade,
+          number,
+          horn_name: mold.name,
+          puzzle,
+          answer,
+          steps: attempt.steps,
+        }
+      }
+    }
+  }
+}
+
+// Returns the best drafts that have one more breath, at this turn, whose note is close to `aim`.
+fn lengthen(
+  drafts: [Draft],
+  mold: Mold,
+  grade: Grade,
+  aim: Int,
+  turn: Int,
+  edit rng: random.Rng,
+) -> List<Draft> {
+  if drafts.is_empty() { return [] }
+
+  var scored = List<(Int, Draft)>(), seen = Set<(List<List<Spot>>, List<Spot>)>()
+
+  // The first breath is the hardest to find, since it has to make all the holes that are left.
+  tries = if turn == 0 { 3 * tries_per_note } else { tries_per_note }
+  for _ in 0..tries {
+    parent = drafts[rng.below(drafts.size)]
+    note = aim + if parent.walks.is_empty() { 0 } else { rng.between(-2, 1) }
+    if not can_precede(note, parent.notes()) { continue }
+
+    draft = parent.with_earlier_breath(mold, note, edit rng) else continue
+    if turn == 0 and not draft.holes.is_empty() { continue }  // The horn starts out whole.
+    if not seen.add((draft.walks, draft.holes)) { continue }
+
+    attempt = solve(draft.puzzle(mold), grade)
+    if attempt.answer is not none {
+      scored.push((promise(draft, mold, attempt) - 4 * note + rng.below(24), draft))
+    }
+  }
+
+  scored.sort_by(((score, _)) => -score)
+  scored.first_items(drafts_kept).map(((_, draft)) => draft)
+}
+
+// The tune may dip, but each note is higher than the one two before it, and the last is highest.
+fn can_precede(note: Int, later: [Size]) -> Bool {
+  note >= 1 and note > (later.get(1) else later.first() else 0)
+}
+
+fn at_bell(draft: Draft, mold: Mold) -> Int {
+  draft.chambers.count(spot => mold.bell.any(bell => bell.touches(spot)))
+}
+
+// Favors a large, closely packed horn with room to grow, and a solo that takes some thought.
+fn promise(draft: Draft, mold: Mold, attempt: Attempt) -> Int {
+  shared_walls = draft.chambers.sum(a => draft.chambers.count(b => a.touches(b))) / 2
+  has_squeak = attempt.steps.any(step => step is :squeak(_, _, _))
+  4 * draft.chambers.size
+    + 2 * shared_walls
+    - 9 * draft.holes.size
+    - 3 * draft.barred.size
+    + 8 * Int(attempt.grade())
+    + 8 * Int(has_squeak)
+}
