@@ -6,8 +6,9 @@ import random
 import ./draft { Draft }
 import ./horn { Spot }
 import ./molds { Mold, molds_for }
-import ./rules { Breath, Puzzle }
+import ./rules { Breath, Puzzle, solves }
 import ./solver { Attempt, Grade, Step, solve }
+import ./uniqueness { is_only_solution }
 
 const drafts_kept = 30
 const tries_per_note = 3000
@@ -33,6 +34,17 @@ table plan_for(grade: Grade) -> Plan {
 }
 
 pub fn compose(grade: Grade, number: Number) -> Composition {
+  claim solves(result.puzzle, result.answer)
+  claim every other: List<Breath> {
+    if solves(result.puzzle, other) { other == result.answer }
+  }
+
+  piece = search(grade, number)
+  if not is_only_solution(piece.puzzle, piece.answer) { panic("the solver took an unsound step") }
+  piece
+}
+
+fn search(grade: Grade, number: Number) -> Composition {
   var rng = random.stream(number, Int(grade))
   molds = molds_for(grade)
   mold = molds[(number - 1) % molds.size]

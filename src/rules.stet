@@ -65,12 +65,17 @@ pub fn Puzzle.is_solved_by(self, breaths: [Breath]) -> Bool {
     }
 
     if breath.chambers.size != @notes[turn] or not can_travel(@horn, breath) { return false }
-    if not breath.chambers.all(chamber => ice[chamber] > 0) { return false }
-    if breath.exit is :hole(hole) and ice[hole] > 0 { return false }
+    if not can_blow(ice, breath) { return false }
     melt(edit ice, breath)
   }
 
   ice.all(layers => layers == 0)
+}
+
+// Whether there's ice all along the route, and none at its hole. The route has to be in the horn.
+pub fn can_blow(ice: [Size], breath: Breath) -> Bool {
+  if breath.exit is :hole(hole) and ice[hole] > 0 { return false }
+  breath.chambers.all(chamber => ice[chamber] > 0)
 }
 
 pub fn melt(edit ice: [Size], breath: Breath) {
