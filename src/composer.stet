@@ -106,7 +106,7 @@ fn lengthen(
 
     attempt = solve(draft.puzzle(mold), grade)
     if attempt.answer is not none {
-      scored.push((promise(draft, mold, attempt) - 4 * note + rng.below(24), draft))
+      scored.push((promise(draft, attempt) - 4 * note + rng.below(24), draft))
     }
   }
 
@@ -124,7 +124,7 @@ fn at_bell(draft: Draft, mold: Mold) -> Int {
 }
 
 // Favors a large, closely packed horn with room to grow, and a solo that takes some thought.
-fn promise(draft: Draft, mold: Mold, attempt: Attempt) -> Int {
+fn promise(draft: Draft, attempt: Attempt) -> Int {
   shared_walls = draft.chambers.sum(a => draft.chambers.count(b => a.touches(b))) / 2
   has_squeak = attempt.steps.any(step => step is :squeak(_, _, _))
   4 * draft.chambers.size

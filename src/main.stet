@@ -1,11 +1,33 @@
 import cli
+import io
+import ./composer { Number, compose }
+import ./solver { Grade }
+import ./wording
 
-// Makes printable logic puzzles about a solo that melts an ice trumpet.
-data Options {}
+// Makes printable logic puzzles about a solo that melts an ice trumpet. GRADE is easy, medium or
+// hard, NUMBER is any number from 1 up, and the same two always give the same puzzle.
+type Command =
+  | steps(grade: Grade, number: Number, Output)  // explain how to solve a puzzle, step by step
 
-Options is cli.Cli
+data Output {
+  out: cli.File?,  // save it there, in place of printing it
+}
+
+Command is cli.Cli
+Output is cli.Cli { out as "-o --out" }
+
+fn run(command: Command) {
+  match command {
+    :steps(grade, number, output) => deliver(output, wording.walkthrough(compose(grade, number)))
+  }
+}
+
+fn deliver(output: Output, contents: [u8]) {
+  io.save_or_print(output.out?.path(), add => add(contents))
+}
 
 fn main() -> u8 {
-  _ = cli.read<Options>("trumpet") catch e { return cli.report(e) }
+  command = cli.read<Command>("trumpet") catch e { return cli.report(e) }
+  run(command) catch e { return io.report(1, "trumpet: {e}") }
   0
 }

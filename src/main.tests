@@ -1,8 +1,32 @@
 // These tests run the real main on a simulated machine.
-import server/scenarios { run_command }
+import server/scenarios { CommandResult, read_file, run_command }
 
 fn with_tool(scene: fn()) { scenarios.run(main, autostart: false, scene) }
 
 test "the tool explains itself" with scenarios {
   with_tool(() => { expect run_command("--help").stdout.contains("ice trumpet") })
+}
+
+test "what it makes is printed, or saved if there's a file to save it in" with scenarios {
+  with_tool(() => {
+    printed = run_command("steps easy 1")
+    expect printed.exit_code == 0 and printed.stdout.starts_with("No. 1 · easy · Goat horn\n")
+    expect run_command("steps easy 1 -o steps.txt") == CommandResult {}
+    expect read_file("steps.txt") == printed.stdout
+  })
+}
+
+test "a wrong command line exits with 2, and prints nothing" with scenarios {
+  line = each("", "steps", "steps easy", "steps tepid 1", "steps easy 0", "steps easy 1.5", "sing")
+  with_tool(() => {
+    result = run_command(line)
+    expect result.exit_code == 2 and result.stdout == "" and result.stderr != ""
+  })
+}
+
+test "a file that can't be saved exits with 1" with scenarios {
+  with_tool(() => {
+    result = run_command("steps easy 1 -o nowhere/steps.txt")
+    expect result.exit_code == 1 and result.stderr.contains("no such file or folder")
+  })
 }

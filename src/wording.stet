@@ -1,0 +1,92 @@
+// Puts breaths and deductions into words.
+import ./chambers { Chambers }
+import ./composer { Composition }
+import ./horn { chamber_name }
+import ./notebook { Route }
+import ./rules { Breath, Puzzle }
+import ./solver { Step }
+
+// No solo is long enough to reach "21st".
+table ordinal_suffix(turn: Int) -> Str {
+  0    => "st"
+  1    => "nd"
+  2    => "rd"
+  else => "th"
+}
+
+pub fn ordinal(turn: Int) -> Text { "{turn + 1}{ordinal_suffix(turn)}" }
+
+pub fn route_letters(breath: Breath) -> Text {
+  breath.chambers.map(chamber => chamber_name(chamber)).join("")
+}
+
+pub fn way_out(breath: Breath) -> Text {
+  match breath.exit {
+    :bell => "the bell"
+    :hole(hole) => "hole {chamber_name(hole)}"
+  }
+}
+
+pub fn caption(piece: Composition) -> Text {
+  "No. {piece.number} · {piece.grade} · {piece.horn_name}"
+}
+
+// The whole chain of reasoning, a line for each step, so that a stuck player can read just enough.
+pub fn walkthrough(piece: Composition) -> Text {
+  var text = "{caption(piece)}\n\n"
+  for index, step in piece.steps {
+    mark = if step.grade() is :easy { "" } else { "({step.grade()}) " }
+    text.add("{"{index + 1}".pad_start(2)}. {mark}{explain(piece.puzzle, step)}\n")
+  }
+
+  text.add("\nThat leaves one route for each breath:\n")
+  for turn, breath in piece.answer { text.add("  {ordinal(turn)}: {describe(breath)}\n") }
+  text
+}
+
+fn explain(puzzle: Puzzle, step: Step) -> Text {
+  match step {
+    :too_far(turn, chambers) => {
+      rest = Chambers.matching(puzzle.horn.size(), chamber => not chambers.has(chamber))
+      where_to = if rest.size() + 2 < chambers.size() {
+        "anything but {either(rest)}"
+      } else {
+        either(chambers)
+      }
+
+      "With a note of {puzzle.notes[turn]}, {breaths([turn])} can't get to {where_to} and out again."
+    }
+    :needs_all(chamber, turns) =>
+      "To melt {layers(puzzle, chamber)}, {breaths(turns)} must cross it."
+    :used_up(chamber, turns) =>
+      "Other breaths melt {layers(puzzle, chamber)}, so {breaths(turns)} can't cross it."
+    :only_route(turn, route) => "One route is left for {breaths([turn])}: {describe(route.breath)}."
+    :squeak(turn, routes, hole) => "The {ordinal(turn)} breath goes {choices(routes)}. So earlier breaths wore {either(hole)} through, and no later one crosses it."
+    :fork(turn, routes, crosses, avoids) => {
+      var facts = List<Text>()
+      if not crosses.is_empty() { facts.push("crosses {listed(crosses.names(), "and")}") }
+      if not avoids.is_empty() { facts.push("misses {listed(avoids.names(), "and")}") }
+      "The {ordinal(turn)} breath goes {choices(routes)}. Either way, it {facts.join(", and ")}."
+    }
+    :clash(turn, route, other, routes) => "The {ordinal(other)} breath goes {choices(routes)}. The ice allows none of that if the {ordinal(turn)} goes {describe(route.breath)}, so strike that route."
+  }
+}
+
+fn describe(breath: Breath) -> Text { "{route_letters(breath)} to {way_out(breath)}" }
+
+fn choices(routes: [Route]) -> Text { listed(routes.map(route => describe(route.breath)), "or") }
+
+fn either(chambers: Chambers) -> Text { listed(chambers.names(), "or") }
+
+fn layers(puzzle: Puzzle, chamber: Int) -> Text {
+  "{chamber_name(chamber)}'s {puzzle.thickness[chamber].with_noun("layer", "layers")}"
+}
+
+fn breaths(turns: [Int]) -> Text {
+  "the {listed(turns.map(turn => ordinal(turn)), "and")} {if turns.size == 1 { "breath" } else { "breaths" }}"
+}
+
+fn listed(items: [Text], conjunction: Str) -> Text {
+  if items.size <= 1 { return items.join("") }
+  "{items[..items.size - 1].join(", ")} {conjunction} {items[items.size - 1]}"
+}
