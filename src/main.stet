@@ -1,13 +1,15 @@
 import cli
 import io
 import ./composer { Number, compose }
+import ./sheets
 import ./solver { Grade }
 import ./wording
 
 // Makes printable logic puzzles about a solo that melts an ice trumpet. GRADE is easy, medium or
 // hard, NUMBER is any number from 1 up, and the same two always give the same puzzle.
 type Command =
-  | steps(grade: Grade, number: Number, Output)  // explain how to solve a puzzle, step by step
+  | puzzle(grade: Grade, number: Number, Output)  // draw a puzzle sheet, as SVG
+  | steps(grade: Grade, number: Number, Output)   // explain how to solve a puzzle, step by step
 
 data Output {
   out: cli.File?,  // save it there, in place of printing it
@@ -18,6 +20,10 @@ Output is cli.Cli { out as "-o --out" }
 
 fn run(command: Command) {
   match command {
+    :puzzle(grade, number, output) => {
+      piece = compose(grade, number)
+      deliver(output, sheets.puzzle_sheet(wording.caption(piece), piece.puzzle))
+    }
     :steps(grade, number, output) => deliver(output, wording.walkthrough(compose(grade, number)))
   }
 }

@@ -1,0 +1,87 @@
+// Lays out the printed pages.
+import markup
+import ./horn_art { draw_blank_horn, draw_whole_horn }
+import ./pen { Frame, Point, page, polyline, soft_ink, stroke, write }
+import ./rules { Puzzle }
+import ./staff { draw_solo }
+import ./wording { ordinal }
+
+const title = "Solo for Melting Trumpet"
+const left = 12.0
+const width = 186.0
+
+const horn_frame = Frame { left, top: 28.0, width, height: 103.0 }
+const staff_frame = Frame { left, top: 134.0, width, height: 30.0 }
+
+// The foot of the page is a grid of three by three. Words take up the last two cells.
+const panel_count = 7
+
+fn panel(index: Int) -> Frame {
+  Frame {
+    left: left + F64(index % 3) * 63.5,
+    top: 168.0 + F64(index / 3) * 40.0,
+    width: 59.0,
+    height: 37.0,
+  }
+}
+
+const rules_in_brief: List<Text> = [
+  "Trace each breath from the mouthpiece, through as many chambers as its note says.",
+  "It passes thin walls but not thick ones, and never crosses a chamber twice.",
+  "A chamber’s number is its layers of ice. Each breath that crosses it melts one.",
+  "A chamber with none left is a hole. Later breaths may pass beside it, but one that",
+  "steps in escapes there. Every breath ends at the bell or a hole, which isn’t counted.",
+  "The final note uses up the last ice. There is one solution, and no need to guess.",
+]
+
+// This takes the puzzle alone, so that it can't give the answer away.
+pub fn puzzle_sheet(caption: Str, puzzle: Puzzle) -> Text {
+  require puzzle.notes.size <= panel_count
+
+  var parts: List<Html> = [
+    heading(caption),
+    draw_whole_horn(puzzle.horn, puzzle.thickness, horn_frame),
+    draw_solo(puzzle.notes, staff_frame),
+  ]
+
+  for turn in 0..panel_count {
+    label = if puzzle.notes.get(turn) is some(note) {
+      "{ordinal(turn)} breath: {note.with_noun("chamber", "chambers")}"
+    } else {
+      "spare"
+    }
+
+    parts.push(panel_label(label, panel(turn)))
+    parts.push(draw_blank_horn(puzzle.horn, under_label(panel(turn))))
+  }
+
+  parts.push(closing_words("How to play", rules_in_brief))
+  page("{title}, {caption}", parts)
+}
+
+fn heading(caption: Str) -> Html {
+  Html.join([
+    write(title, Point(left, 17.0), :title, 9.0, :start),
+    write(caption, Point(left + width, 18.8), :label, 3.6, :end),
+    stroke(polyline([Point(left, 24.0), Point(left + width, 24.0)]), soft_ink, 0.2),
+  ])
+}
+
+fn panel_label(words: Str, frame: Frame) -> Html {
+  write(words, Point(frame.left, frame.top + 1.5), :number, 2.9, :start)
+}
+
+fn under_label(frame: Frame) -> Frame {
+  Frame { ..frame, top: frame.top + 4.5, height: frame.height - 4.5 }
+}
+
+fn closing_words(label: Str, lines: [Text]) -> Html {
+  frame = panel(panel_count)
+  Html.join([panel_label(label, frame), paragraph(lines, Point(frame.left, frame.top + 7.5), 3.2)])
+}
+
+fn paragraph(lines: [Text], start: Point, size: F64) -> Html {
+  Html.join(List.filled_by(lines.size, i => {
+    write(lines[i], start.moved(0.0, F64(i) * size * 1.55), :body, size, :start)
+  }))
+}
