@@ -5,11 +5,12 @@ import ./horn { Coordinate, Horn, Spot, chamber_name }
 import ./pen {
   Frame, Point, arrow, dotted, fill, ink, mix, mm, paper, polygon, polyline, stroke, write,
 }
+import ./rules { Breath }
 
 const lake_ice = colors.rgb(122, 184, 214)
 pub const frost = colors.rgb(233, 244, 250)
 pub const wall = colors.rgb(44, 78, 108)
-const faint_wall = colors.rgb(128, 152, 172)
+pub const faint_wall = colors.rgb(128, 152, 172)
 
 // The distances between columns and between rows, in units of a hexagon's radius.
 const column_pitch = 0.866_025_4
@@ -55,6 +56,17 @@ pub fn Placement.chamber(self, chamber: Int) -> Point { @center(@horn.chambers[c
 pub fn Placement.outlet(self, chamber: Spot) -> Point? {
   spots = @horn.bell.filter(spot => spot.touches(chamber))
   @center(try spots.max_by(spot => spot.column))
+}
+
+// The centers that a breath passes, from the mouthpiece to its way out.
+pub fn Placement.course(self, breath: Breath) -> List<Point> {
+  last = breath.chambers[breath.chambers.size - 1]
+  end = match breath.exit {
+    :hole(hole) => @chamber(hole)
+    :bell => @outlet(@horn.chambers[last]) else panic("this chamber doesn't open to the bell")
+  }
+
+  [@center(@horn.mouthpiece)] + breath.chambers.map(chamber => @chamber(chamber)) + [end]
 }
 
 fn Placement.bell_x(self) -> F64 {
@@ -266,3 +278,38 @@ pub fn draw_blank_horn(horn: Horn, frame: Frame) -> Html {
 
   Html.join([place.draw_walls(faint_wall, 0.45), place.draw_arrows(faint_wall, 0.25)] + letters)
 }
+
+// One breath's route, over the ice that was left just before it. A hole has a ring for a number.
+pub fn draw_breath(horn: Horn, ice: [Size], breath: Breath, pigment: Color, frame: Frame) -> Html {
+  place = Placement(horn, frame, :small)
+  r = place.radius
+  course = place.course(breath)
+  (last, end) = (course[course.size - 2], course[course.size - 1])
+
+  var under = List<Html>(), over = List<Html>()
+  for chamber, spot in horn.chambers {
+    if ice[chamber] == 0 {
+      under.push(oval(place.center(spot), 0.5 * r, 0.5 * r, faint_wall, 0.2))
+    } else {
+      under.push(fill(place.hexagon(spot), frost))
+      over.push(
+        write("{ice[chamber]}", place.center(spot), :number, max(r * 0.8, pen.smallest_type))
+      )
+    }
+  }
+
+  route = polyline(course[..course.size - 1] + [last.toward(end, 0.5)])
+  Html.join(
+    under
+      + [
+        place.draw_walls(faint_wall, 0.45),
+        stroke(route, mix(pigment, ink, 0.35), r * 0.98 + 0.4),
+        stroke(route, route_tint(pigment), r * 0.98),
+        arrow(last.toward(end, 0.42), last.toward(end, 1.1), ink, 0.35),
+      ]
+      + over
+  )
+}
+
+// Pale enough for the numbers on it to be read.
+pub fn route_tint(pigment: Color) -> Color { mix(paper, pigment, 0.42) }

@@ -1,6 +1,6 @@
 import cli
 import io
-import ./composer { Number, compose }
+import ./composer { Composition, Number, compose }
 import ./sheets
 import ./solver { Grade }
 import ./wording
@@ -9,6 +9,7 @@ import ./wording
 // hard, NUMBER is any number from 1 up, and the same two always give the same puzzle.
 type Command =
   | puzzle(grade: Grade, number: Number, Output)  // draw a puzzle sheet, as SVG
+  | answer(grade: Grade, number: Number, Output)  // paint its answer sheet, as SVG
   | steps(grade: Grade, number: Number, Output)   // explain how to solve a puzzle, step by step
 
 data Output {
@@ -20,12 +21,18 @@ Output is cli.Cli { out as "-o --out" }
 
 fn run(command: Command) {
   match command {
-    :puzzle(grade, number, output) => {
-      piece = compose(grade, number)
-      deliver(output, sheets.puzzle_sheet(wording.caption(piece), piece.puzzle))
-    }
+    :puzzle(grade, number, output) => deliver(output, puzzle_sheet(compose(grade, number)))
+    :answer(grade, number, output) => deliver(output, answer_sheet(compose(grade, number)))
     :steps(grade, number, output) => deliver(output, wording.walkthrough(compose(grade, number)))
   }
+}
+
+fn puzzle_sheet(piece: Composition) -> Text {
+  sheets.puzzle_sheet(wording.caption(piece), piece.puzzle)
+}
+
+fn answer_sheet(piece: Composition) -> Text {
+  sheets.answer_sheet(wording.caption(piece), piece.puzzle, piece.answer, seed: piece.number)
 }
 
 fn deliver(output: Output, contents: [u8]) {

@@ -22,6 +22,8 @@ pub fn Point.polar(self, angle: F64, distance: F64) -> Point {
 
 pub fn Point.angle_to(self, other: Point) -> F64 { (other.y - @y).atan2(other.x - @x).to_degrees() }
 
+pub fn Point.distance_to(self, other: Point) -> F64 { (other.x - @x).hypot(other.y - @y) }
+
 pub Point is Shown {
   fn text(self) -> Text { "{mm(@x)},{mm(@y)}" }
 }

@@ -1,10 +1,12 @@
 // Lays out the printed pages.
 import markup
-import ./horn_art { draw_blank_horn, draw_whole_horn }
+import ./horn { Horn }
+import ./horn_art { Placement, draw_blank_horn, draw_breath, draw_whole_horn, faint_wall }
 import ./pen { Frame, Point, page, polyline, soft_ink, stroke, write }
-import ./rules { Puzzle }
-import ./staff { draw_solo }
-import ./wording { ordinal }
+import ./rules { Breath, Puzzle, melt }
+import ./staff { draw_solo, note_place }
+import ./watercolor
+import ./wording { ordinal, route_letters, way_out }
 
 const title = "Solo for Melting Trumpet"
 const left = 12.0
@@ -57,6 +59,48 @@ pub fn puzzle_sheet(caption: Str, puzzle: Puzzle) -> Text {
 
   parts.push(closing_words("How to play", rules_in_brief))
   page("{title}, {caption}", parts)
+}
+
+const how_to_read: List<Text> = [
+  "Each wash in the painting is one breath, in the color of its note. It blooms",
+  "where the breath got out, at the bell or at a hole.",
+  "The small horns show the exact routes. Their numbers are the ice that was left",
+  "just before that breath, and a ring marks a chamber that had worn through.",
+]
+
+// `seed` chooses the palette and moves the brush.
+pub fn answer_sheet(caption: Str, puzzle: Puzzle, answer: [Breath], seed: Int) -> Text {
+  require answer.size == puzzle.notes.size <= panel_count
+
+  pigments = watercolor.pigments(seed, answer.size)
+  var parts: List<Html> = [
+    heading("Answer to {caption}"),
+    painting(puzzle.horn, answer, seed, horn_frame),
+  ]
+
+  var ice = copy puzzle.thickness
+  for turn, breath in answer {
+    parts.push(watercolor.dab(note_place(puzzle.notes, turn, staff_frame), pigments[turn]))
+    parts.push(
+      panel_label("{ordinal(turn)}: {route_letters(breath)} to {way_out(breath)}", panel(turn))
+    )
+    parts.push(draw_breath(puzzle.horn, ice, breath, pigments[turn], under_label(panel(turn))))
+    melt(edit ice, breath)
+  }
+
+  parts.push(draw_solo(puzzle.notes, staff_frame))
+  parts.push(closing_words("How to read the answer", how_to_read))
+  page("{title}, answer to {caption}", parts)
+}
+
+fn painting(horn: Horn, answer: [Breath], seed: Int, frame: Frame) -> Html {
+  place = Placement(horn, frame, :full)
+  Html.join([
+    place.draw_body(pen.paper, faint_wall),
+    place.draw_walls(faint_wall, 0.5),
+    watercolor.paint(place, answer, watercolor.pigments(seed, answer.size), seed),
+    "<g stroke='{pen.paper}' stroke-width='0.7' paint-order='stroke'>\n{place.draw_letters()}</g>\n",
+  ])
 }
 
 fn heading(caption: Str) -> Html {

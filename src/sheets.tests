@@ -1,6 +1,6 @@
 import colors { Color }
-import ./horn_art { ice_tint }
-import ./helpers { comb, puzzle_of }
+import ./horn_art { ice_tint, route_tint }
+import ./helpers { comb, puzzle_of, solo, stub }
 import ./pen { Lettering }
 
 fn gray(color: Color) -> F64 {
@@ -33,4 +33,19 @@ test "a puzzle sheet shows each thickness, each note, and a blank horn for each 
   expect lettered(sheet, "5.60") == ["13", "8", "1"]
   expect lettered(sheet, "2.50").join("") == "ABCDEFGHJKL".repeat(panel_count)
   expect sheet.contains(">3rd breath: 1 chamber<") and sheet.contains(">R &amp; D<")
+}
+
+test "numbers stand out from a route of any color, in gray" {
+  pigment = watercolor.pigments(each(0..4), 7)[each(0..7)]
+  expect contrast(Lettering.number.color, route_tint(pigment)) >= 7.0
+}
+
+test "an answer sheet has a wash for each breath, its route, and the ice that it met" {
+  puzzle = puzzle_of(stub, [3, 2, 2, 1], [4, 3, 1])
+  sheet = answer_sheet("No. 1", puzzle, solo("ABCD-bell ABC-D A-B"), seed: each(1, Int.max_value()))
+  expect sheet.count("class=\"wash\"") == 3
+  expect lettered(sheet, "4.80").join("") == "3221" + "211" + "1"
+  expect ["1st: ABCD to the bell", "2nd: ABC to hole D", "3rd: A to hole B"].all(
+    s => sheet.contains(s)
+  )
 }
