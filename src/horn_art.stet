@@ -116,7 +116,7 @@ fn is_among(place: (Int, Int), spots: [Spot]) -> Bool {
   spots.any(spot => spot.column == place.0 and spot.row == place.1)
 }
 
-// Shades each gap that's nearly closed in, so that nobody takes it for a chamber or a hole.
+// Shades each small, closed gap, so that nobody takes it for a chamber or a hole.
 fn Placement.hatching(self) -> Text {
   var gaps = List<Spot>(), path = ""
   for spot in @horn.chambers {
@@ -128,7 +128,10 @@ fn Placement.hatching(self) -> Text {
     }
   }
 
+  closing = @horn.chambers + @horn.bell + gaps
   for gap in gaps {
+    if closing.count(other => other.touches(gap)) < 6 { continue }
+
     for line in -3..=3 {
       offset = F64(line) * column_pitch * @radius / 3.5
       half = @radius - offset.abs() / (2.0 * column_pitch)
@@ -242,7 +245,7 @@ pub fn ice_tint(layers: Size) -> Color { mix(paper, lake_ice, 0.7 * F64(layers) 
 
 pub fn Placement.draw_letters(self) -> Html {
   Html.join(List.filled_by(@horn.size(), chamber => {
-    write(chamber_name(chamber), @chamber(chamber).moved(0.0, @radius * 0.66), :label, 2.9)
+    write(chamber_name(chamber), @chamber(chamber).moved(0.0, @radius * 0.6), :label, 2.9)
   }))
 }
 

@@ -8,6 +8,7 @@ import ./wording
 // Makes printable logic puzzles about a solo that melts an ice trumpet. GRADE is easy, medium or
 // hard, NUMBER is any number from 1 up, and the same two always give the same puzzle.
 type Command =
+  | example(Output)                               // draw the rules and a worked example, as SVG
   | puzzle(grade: Grade, number: Number, Output)  // draw a puzzle sheet, as SVG
   | answer(grade: Grade, number: Number, Output)  // paint its answer sheet, as SVG
   | steps(grade: Grade, number: Number, Output)   // explain how to solve a puzzle, step by step
@@ -21,6 +22,7 @@ Output is cli.Cli { out as "-o --out" }
 
 fn run(command: Command) {
   match command {
+    :example(output) => deliver(output, sheets.example_sheet())
     :puzzle(grade, number, output) => deliver(output, puzzle_sheet(compose(grade, number)))
     :answer(grade, number, output) => deliver(output, answer_sheet(compose(grade, number)))
     :steps(grade, number, output) => deliver(output, wording.walkthrough(compose(grade, number)))

@@ -1,9 +1,12 @@
 // Lays out the printed pages.
+import colors { Color }
 import markup
+import ./example
 import ./horn { Horn }
 import ./horn_art { Placement, draw_blank_horn, draw_breath, draw_whole_horn, faint_wall }
 import ./pen { Frame, Point, page, polyline, soft_ink, stroke, write }
 import ./rules { Breath, Puzzle, melt }
+import ./solver { solve }
 import ./staff { draw_solo, note_place }
 import ./watercolor
 import ./wording { ordinal, route_letters, way_out }
@@ -73,24 +76,63 @@ pub fn answer_sheet(caption: Str, puzzle: Puzzle, answer: [Breath], seed: Int) -
   require answer.size == puzzle.notes.size <= panel_count
 
   pigments = watercolor.pigments(seed, answer.size)
-  var parts: List<Html> = [
+  page("{title}, answer to {caption}", [
     heading("Answer to {caption}"),
     painting(puzzle.horn, answer, seed, horn_frame),
-  ]
+    painted_solo(puzzle.notes, pigments, staff_frame),
+    exact_routes(puzzle, answer, pigments, List.filled_by(answer.size, turn => panel(turn))),
+    closing_words("How to read the answer", how_to_read),
+  ])
+}
 
-  var ice = copy puzzle.thickness
+pub fn example_sheet() -> Text {
+  puzzle = example.puzzle
+  answer = solve(puzzle, :medium).answer else panic("the example can be solved")
+  seed = 1
+  pigments = watercolor.pigments(seed, answer.size)
+  half = Frame { left, top: 37.0, width: 89.0, height: 46.0 }
+  frames = List.filled_by(answer.size, turn => {
+    Frame { left: left + F64(turn) * 37.8, top: 217.0, width: 34.0, height: 27.0 }
+  })
+
+  page("{title}, a worked example", [
+    heading("A worked example"),
+    paragraph(example.story, Point(left, 31.0), 3.5),
+    draw_whole_horn(puzzle.horn, puzzle.thickness, half),
+    painting(puzzle.horn, answer, seed, Frame { ..half, left: left + 97.0 }),
+    painted_solo(puzzle.notes, pigments, Frame { ..staff_frame, top: 88.0 }),
+    section("How to play", rules_in_brief, 124.0),
+    section("Working it out", example.reasoning, 171.0),
+    exact_routes(puzzle, answer, pigments, frames),
+    section("On your own", example.advice, 253.0),
+  ])
+}
+
+fn section(label: Str, lines: [Text], top: F64) -> Html {
+  Html.join([
+    write(label, Point(left, top), :number, 3.8, :start),
+    paragraph(lines, Point(left, top + 7.0), 3.5),
+  ])
+}
+
+fn painted_solo(notes: [Size], pigments: [Color], frame: Frame) -> Html {
+  dabs = List.filled_by(
+    notes.size,
+    turn => watercolor.dab(note_place(notes, turn, frame), pigments[turn]),
+  )
+  Html.join(dabs + [draw_solo(notes, frame)])
+}
+
+fn exact_routes(puzzle: Puzzle, answer: [Breath], pigments: [Color], frames: [Frame]) -> Html {
+  var parts = List<Html>(), ice = copy puzzle.thickness
   for turn, breath in answer {
-    parts.push(watercolor.dab(note_place(puzzle.notes, turn, staff_frame), pigments[turn]))
-    parts.push(
-      panel_label("{ordinal(turn)}: {route_letters(breath)} to {way_out(breath)}", panel(turn))
-    )
-    parts.push(draw_breath(puzzle.horn, ice, breath, pigments[turn], under_label(panel(turn))))
+    label = "{ordinal(turn)}: {route_letters(breath)} to {way_out(breath)}"
+    parts.push(panel_label(label, frames[turn]))
+    parts.push(draw_breath(puzzle.horn, ice, breath, pigments[turn], under_label(frames[turn])))
     melt(edit ice, breath)
   }
 
-  parts.push(draw_solo(puzzle.notes, staff_frame))
-  parts.push(closing_words("How to read the answer", how_to_read))
-  page("{title}, answer to {caption}", parts)
+  Html.join(parts)
 }
 
 fn painting(horn: Horn, answer: [Breath], seed: Int, frame: Frame) -> Html {

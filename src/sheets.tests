@@ -49,3 +49,9 @@ test "an answer sheet has a wash for each breath, its route, and the ice that it
     s => sheet.contains(s)
   )
 }
+
+test "the example sheet has the rules, the reasoning and the answer" {
+  sheet = example_sheet()
+  expect (rules_in_brief + example.reasoning).all(line => sheet.contains(line))
+  expect sheet.contains("2nd: AB to hole C")
+}
