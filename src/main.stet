@@ -3,6 +3,7 @@ import io
 import ./composer { Composition, Number, compose }
 import ./sheets
 import ./solver { Grade }
+import ./sound
 import ./wording
 
 // Makes printable logic puzzles about a solo that melts an ice trumpet. GRADE is easy, medium or
@@ -11,7 +12,8 @@ type Command =
   | example(Output)                               // draw the rules and a worked example, as SVG
   | puzzle(grade: Grade, number: Number, Output)  // draw a puzzle sheet, as SVG
   | answer(grade: Grade, number: Number, Output)  // paint its answer sheet, as SVG
-  | steps(grade: Grade, number: Number, Output)   // explain how to solve a puzzle, step by step
+  | steps(grade: Grade, number: Number, Output)   // explain how to solve it, step by step
+  | sound(grade: Grade, number: Number, Output)   // play its solo, as WAV
 
 data Output {
   out: cli.File?,  // save it there, in place of printing it
@@ -26,6 +28,8 @@ fn run(command: Command) {
     :puzzle(grade, number, output) => deliver(output, puzzle_sheet(compose(grade, number)))
     :answer(grade, number, output) => deliver(output, answer_sheet(compose(grade, number)))
     :steps(grade, number, output) => deliver(output, wording.walkthrough(compose(grade, number)))
+    :sound(grade, number, output) =>
+      deliver(output, sound.record(compose(grade, number).puzzle.notes))
   }
 }
 
