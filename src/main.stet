@@ -1,6 +1,7 @@
 import cli
 import io
-import ./composer { Composition, Number, compose }
+import ./book { save_book }
+import ./composer { Number, compose }
 import ./sheets
 import ./solver { Grade }
 import ./sound
@@ -9,36 +10,40 @@ import ./wording
 // Makes printable logic puzzles about a solo that melts an ice trumpet. GRADE is easy, medium or
 // hard, NUMBER is any number from 1 up, and the same two always give the same puzzle.
 type Command =
-  | example(Output)                               // draw the rules and a worked example, as SVG
+  | book(folder: cli.File, Contents)  // save all that follows, for a few puzzles of each grade
+  | example(Output)  // draw the rules and a worked example, as SVG
   | puzzle(grade: Grade, number: Number, Output)  // draw a puzzle sheet, as SVG
   | answer(grade: Grade, number: Number, Output)  // paint its answer sheet, as SVG
-  | steps(grade: Grade, number: Number, Output)   // explain how to solve it, step by step
-  | sound(grade: Grade, number: Number, Output)   // play its solo, as WAV
+  | steps(grade: Grade, number: Number, Output)  // explain how to solve it, step by step
+  | sound(grade: Grade, number: Number, Output)  // play its solo, as WAV
 
 data Output {
   out: cli.File?,  // save it there, in place of printing it
 }
 
+data Contents {
+  first: Number = 1,  // the number to start from
+  count: Count = 3,   // how many puzzles of each grade
+} where count - 1 <= Int.max_value() - first, "the numbers would run past the largest"
+
+type Count = Int where it >= 1
+
 Command is cli.Cli
+Contents is cli.Cli { first as "--from", count as "--each" }
 Output is cli.Cli { out as "-o --out" }
 
 fn run(command: Command) {
   match command {
+    :book(folder, contents) => save_book(folder.path(), contents.first, contents.count)
     :example(output) => deliver(output, sheets.example_sheet())
-    :puzzle(grade, number, output) => deliver(output, puzzle_sheet(compose(grade, number)))
-    :answer(grade, number, output) => deliver(output, answer_sheet(compose(grade, number)))
+    :puzzle(grade, number, output) =>
+      deliver(output, sheets.puzzle_sheet_of(compose(grade, number)))
+    :answer(grade, number, output) =>
+      deliver(output, sheets.answer_sheet_of(compose(grade, number)))
     :steps(grade, number, output) => deliver(output, wording.walkthrough(compose(grade, number)))
     :sound(grade, number, output) =>
       deliver(output, sound.record(compose(grade, number).puzzle.notes))
   }
-}
-
-fn puzzle_sheet(piece: Composition) -> Text {
-  sheets.puzzle_sheet(wording.caption(piece), piece.puzzle)
-}
-
-fn answer_sheet(piece: Composition) -> Text {
-  sheets.answer_sheet(wording.caption(piece), piece.puzzle, piece.answer, seed: piece.number)
 }
 
 fn deliver(output: Output, contents: [u8]) {

@@ -17,7 +17,18 @@ test "what it makes is printed, or saved if there's a file to save it in" with s
 }
 
 test "a wrong command line exits with 2, and prints nothing" with scenarios {
-  line = each("", "steps", "steps easy", "steps tepid 1", "steps easy 0", "steps easy 1.5", "sing")
+  line = each(
+    "",
+    "steps",
+    "steps easy",
+    "steps tepid 1",
+    "steps easy 0",
+    "steps easy 1.5",
+    "sing",
+    "book",
+    "book b --each 0",
+    "book b --from 9223372036854775807 --each 2",
+  )
   with_tool(() => {
     result = run_command(line)
     expect result.exit_code == 2 and result.stdout == "" and result.stderr != ""

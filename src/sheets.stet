@@ -1,6 +1,7 @@
 // Lays out the printed pages.
 import colors { Color }
 import markup
+import ./composer { Composition }
 import ./example
 import ./horn { Horn }
 import ./horn_art { Placement, draw_blank_horn, draw_breath, draw_whole_horn, faint_wall }
@@ -9,9 +10,9 @@ import ./rules { Breath, Puzzle, melt }
 import ./solver { solve }
 import ./staff { draw_solo, note_place }
 import ./watercolor
-import ./wording { ordinal, route_letters, way_out }
+import ./wording { caption_of, ordinal, route_letters, way_out }
 
-const title = "Solo for Melting Trumpet"
+pub const title = "Solo for Melting Trumpet"
 const left = 12.0
 const width = 186.0
 
@@ -39,8 +40,10 @@ const rules_in_brief: List<Text> = [
   "The final note uses up the last ice. There is one solution, and no need to guess.",
 ]
 
+pub fn puzzle_sheet_of(piece: Composition) -> Text { puzzle_sheet(caption_of(piece), piece.puzzle) }
+
 // This takes the puzzle alone, so that it can't give the answer away.
-pub fn puzzle_sheet(caption: Str, puzzle: Puzzle) -> Text {
+fn puzzle_sheet(caption: Str, puzzle: Puzzle) -> Text {
   require puzzle.notes.size <= panel_count
 
   var parts: List<Html> = [
@@ -71,8 +74,12 @@ const how_to_read: List<Text> = [
   "just before that breath, and a ring marks a chamber that had worn through.",
 ]
 
+pub fn answer_sheet_of(piece: Composition) -> Text {
+  answer_sheet(caption_of(piece), piece.puzzle, piece.answer, seed: piece.number)
+}
+
 // `seed` chooses the palette and moves the brush.
-pub fn answer_sheet(caption: Str, puzzle: Puzzle, answer: [Breath], seed: Int) -> Text {
+fn answer_sheet(caption: Str, puzzle: Puzzle, answer: [Breath], seed: Int) -> Text {
   require answer.size == puzzle.notes.size <= panel_count
 
   pigments = watercolor.pigments(seed, answer.size)

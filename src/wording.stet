@@ -27,13 +27,13 @@ pub fn way_out(breath: Breath) -> Text {
   }
 }
 
-pub fn caption(piece: Composition) -> Text {
+pub fn caption_of(piece: Composition) -> Text {
   "No. {piece.number} · {piece.grade} · {piece.horn_name}"
 }
 
 // The whole chain of reasoning, a line for each step, so that a stuck player can read just enough.
 pub fn walkthrough(piece: Composition) -> Text {
-  var text = "{caption(piece)}\n\n"
+  var text = "{caption_of(piece)}\n\n"
   for index, step in piece.steps {
     mark = if step.grade() is :easy { "" } else { "({step.grade()}) " }
     text.add("{"{index + 1}".pad_start(2)}. {mark}{explain(piece.puzzle, step)}\n")

@@ -2,4 +2,22 @@
 # Tries the built program, $PROGRAM, in an empty folder.
 set -eu
 
-"$PROGRAM" --help | grep -q usage
+# A book has every kind of file for every grade, and its page shows the answers last.
+"$PROGRAM" book winter --from 3 --each 2
+test "$(ls winter | wc -l)" -eq 26
+puzzles="easy-3 easy-4 medium-3 medium-4 hard-3 hard-4"
+answers=$(for name in $puzzles; do printf ' %s-answer' "$name"; done)
+shown=$(sed -n "s|.*src=.\./\(.*\)\.svg.*|\1|p" winter/book.html | xargs)
+test "$shown" = "example $puzzles$answers"
+
+# What's made later, by itself, fits the book.
+"$PROGRAM" example | cmp - winter/example.svg
+"$PROGRAM" puzzle hard 4 | cmp - winter/hard-4.svg
+"$PROGRAM" answer medium 3 | cmp - winter/medium-3-answer.svg
+"$PROGRAM" steps medium 4 | cmp - winter/medium-4-steps.txt
+"$PROGRAM" sound easy 3 -o solo.wav
+cmp solo.wav winter/easy-3.wav
+
+# The largest number works too.
+"$PROGRAM" book last --from 9223372036854775807 --each 1
+grep -q 'No. 9223372036854775807' last/hard-9223372036854775807.svg
