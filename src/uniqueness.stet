@@ -12,13 +12,38 @@ pub fn is_only_solution(puzzle: Puzzle, answer: [Breath]) -> Bool {
   }
 
   routes = puzzle.notes.map(note => routes_of_length(puzzle.horn, note))
-  puzzle.is_solved_by(answer) and not has_rival(puzzle, routes, answer, [], puzzle.thickness)
+  reach = routes.map(choices => crossed_by_any(choices, puzzle.thickness.size))
+  puzzle.is_solved_by(answer) and not has_rival(puzzle, routes, reach, answer, [], puzzle.thickness)
 }
 
-// Whether some other solution begins with the breaths in `played`, which leave this much ice.
+fn crossed_by_any(choices: [Breath], chamber_count: Size) -> List<Int> {
+  claim every breath in choices {
+    every chamber in 0..chamber_count {
+      if breath.chambers.has(chamber) { result.has(chamber) }
+    }
+  }
+
+  var crossed = List<Int>()
+  for chamber in 0..chamber_count {
+    if choices.any(breath => breath.chambers.has(chamber)) { crossed.push(chamber) }
+  }
+
+  crossed
+}
+
+// Whether each breath keeps to the chambers that are listed for its turn.
+spec fn stays_within(breaths: [Breath], reach: [List<Int>], chamber: Int) -> Bool {
+  breaths.size == reach.size and every turn, breath in breaths {
+    if breath.chambers.has(chamber) { reach[turn].has(chamber) }
+  }
+}
+
+// Whether some other solution begins with the breaths in `played`, which leave this much ice. For
+// each turn, `routes` lists the choices and `reach` the chambers that they cross.
 fn has_rival(
   puzzle: Puzzle,
   routes: [List<Breath>],
+  reach: [List<Int>],
   answer: [Breath],
   played: [Breath],
   ice: [Size],
@@ -27,6 +52,13 @@ fn has_rival(
   proved require every other: List<Breath> {
     if solves(puzzle, other) {
       every turn, breath in other { routes[turn].has(breath) }
+    }
+  }
+
+  proved require reach.size == routes.size
+  proved require every other: List<Breath> {
+    if solves(puzzle, other) {
+      every chamber in 0..ice.size { stays_within(other, reach, chamber) }
     }
   }
 
@@ -41,11 +73,20 @@ fn has_rival(
     }
   }
 
-  breaths_left = routes.size - played.size
-  if breaths_left == 0 { return played != answer and puzzle.is_solved_by(played) }
+  if played.size == routes.size { return played != answer and puzzle.is_solved_by(played) }
 
   proof how_solutions_go_on(puzzle, played, ice)
-  if ice.any(layers => layers > breaths_left) { return false }
+  for chamber, layers in ice {
+    if layers > reach[played.size..].count(crossed => crossed.has(chamber)) {
+      prove every other: List<Breath> {
+        if solves(puzzle, other) { other[..played.size] != played }
+      } by {
+        later_crossings_are_limited(other, reach, chamber, played.size)
+      }
+
+      return false  // Too few breaths are left that could melt it.
+    }
+  }
 
   for at, breath in routes[played.size] {
     invariant every other: List<Breath> {
@@ -60,13 +101,13 @@ fn has_rival(
 
     var thinner = copy ice
     melt(edit thinner, breath)
-    if has_rival(puzzle, routes, answer, played + [breath], thinner) { return true }
+    if has_rival(puzzle, routes, reach, answer, played + [breath], thinner) { return true }
   }
 
   false
 }
 
-// A solution that begins with `played` has enough breaths left for the ice, and can blow its next.
+// A solution that begins with `played` can blow its next breath.
 proof fn how_solutions_go_on(puzzle: Puzzle, played: [Breath], ice: [Size]) {
   require played.size < puzzle.notes.size and ice.size == puzzle.thickness.size
   require every chamber, layers in puzzle.thickness {
@@ -75,9 +116,24 @@ proof fn how_solutions_go_on(puzzle: Puzzle, played: [Breath], ice: [Size]) {
 
   claim every other: List<Breath> {
     if solves(puzzle, other) and other[..played.size] == played {
-      (every layers in ice { layers <= puzzle.notes.size - played.size })
-        and suits_the_ice(puzzle.thickness, played, other[played.size])
+      suits_the_ice(puzzle.thickness, played, other[played.size])
         and other[..played.size + 1] == played + [other[played.size]]
     }
+  }
+}
+
+proof fn later_crossings_are_limited(
+  breaths: [Breath],
+  reach: [List<Int>],
+  chamber: Int,
+  turn: Int,
+) {
+  require stays_within(breaths, reach, chamber) and 0 <= turn <= breaths.size
+  decreases breaths.size - turn
+  claim crossings(breaths, chamber) - crossings(breaths[..turn], chamber)
+    <= reach[turn..].count(crossed => crossed.has(chamber))
+
+  if turn < breaths.size {
+    later_crossings_are_limited(breaths, reach, chamber, turn + 1)
   }
 }

@@ -21,3 +21,6 @@ cmp solo.wav winter/easy-3.wav
 # The largest number works too.
 "$PROGRAM" book last --from 9223372036854775807 --each 1
 grep -q 'No. 9223372036854775807' last/hard-9223372036854775807.svg
+
+# Checking this one for a second solution once took minutes.
+timeout 90 "$PROGRAM" steps hard 205 | grep -q '1st: ACHKNQMPTW to the bell'
