@@ -35,8 +35,9 @@ const rules_in_brief: List<Text> = [
   "Trace each breath from the mouthpiece, through as many chambers as its note says.",
   "It passes thin walls but not thick ones, and never crosses a chamber twice.",
   "A chamber’s number is its layers of ice. Each breath that crosses it melts one.",
-  "A chamber with none left is a hole. Later breaths may pass beside it, but one that",
-  "steps in escapes there. Every breath ends at the bell or a hole, which isn’t counted.",
+  "A chamber with none left is a hole. A later breath that steps into it escapes there.",
+  "Every breath ends at the bell or a hole, which doesn’t count toward its note.",
+  "On the way, it may pass beside a hole or along the bell without leaving.",
   "The final note uses up the last ice. There is one solution, and no need to guess.",
 ]
 
