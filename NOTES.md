@@ -4,7 +4,9 @@
 - **Does the hole that a breath escapes by count in its note?** Here it doesn't, since it has no
   layer left to lose. Nor do the mouthpiece and the bell. So the notes add up to the ice.
 - **When has a breath "reached" a hole?** Here, when it steps into it. It may pass alongside a hole,
-  and may still leave by the bell after the first chamber has worn through.
+  or along the bell, and may still leave by the bell after the first chamber has worn through.
+- **Is the way out part of the one solution?** Here it is, so no breath ends beside two ways out.
+  That's why the horns have gaps in their honeycomb.
 - **May a breath cross a chamber twice?** Here it may not.
 
 ## Rules that must always hold
@@ -15,3 +17,14 @@
 5. The tune climbs, and a lower note always travels farther.
 6. I can read every number in gray print, and the puzzle sheet gives nothing away.
 7. The same grade and number always give the same puzzle, so an answer printed later still fits.
+
+## Other rules
+- A tune may dip or repeat a note. But each note is higher than the one two before it, and the last
+  is the highest.
+- A note of one chamber is high A, and each further chamber is one white key lower, down to middle C.
+- A horn starts with no holes, and has at most 24 chambers, lettered without I and O.
+- No two breaths of a solo cross the same chambers in the same order.
+- A puzzle's number picks its mold and its palette in rotation. Two numbers can give the same
+  puzzle, which happens about once in the first hundred easy ones.
+- Changing the composer, the molds or the solver changes which puzzle a number gives, and so breaks
+  rule 7 for sheets that are already printed.
