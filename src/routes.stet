@@ -22,11 +22,8 @@ fn walks(horn: Horn, length: Size) -> List<List<Int>> {
     if is_walk(horn, walk) and walk.size == length { longer.has(walk) }
   } by {
     spec start = walk[..length - 1]
-    prove is_walk(horn, start)
     prove shorter.has(start)
-    prove can_step(horn, start, walk[length - 1])
     prove walk == start + [walk[length - 1]]
-    prove continuations(horn, start).has(walk)
   }
 
   longer

@@ -59,7 +59,6 @@ pub fn Puzzle.is_solved_by(self, breaths: [Breath]) -> Bool {
 
   var ice = copy @thickness
   for turn, breath in breaths {
-    invariant ice.size == @thickness.size
     invariant every chamber, layers in @thickness {
       ice[chamber] == layers - crossings(breaths[..turn], chamber)
     }

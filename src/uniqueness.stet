@@ -75,15 +75,8 @@ fn has_rival(
 
   if played.size == routes.size { return played != answer and puzzle.is_solved_by(played) }
 
-  proof how_solutions_go_on(puzzle, played, ice)
   for chamber, layers in ice {
     if layers > reach[played.size..].count(crossed => crossed.has(chamber)) {
-      prove every other: List<Breath> {
-        if solves(puzzle, other) { other[..played.size] != played }
-      } by {
-        later_crossings_are_limited(other, reach, chamber, played.size)
-      }
-
       return false  // Too few breaths are left that could melt it.
     }
   }
@@ -105,35 +98,4 @@ fn has_rival(
   }
 
   false
-}
-
-// A solution that begins with `played` can blow its next breath.
-proof fn how_solutions_go_on(puzzle: Puzzle, played: [Breath], ice: [Size]) {
-  require played.size < puzzle.notes.size and ice.size == puzzle.thickness.size
-  require every chamber, layers in puzzle.thickness {
-    ice[chamber] == layers - crossings(played, chamber)
-  }
-
-  claim every other: List<Breath> {
-    if solves(puzzle, other) and other[..played.size] == played {
-      suits_the_ice(puzzle.thickness, played, other[played.size])
-        and other[..played.size + 1] == played + [other[played.size]]
-    }
-  }
-}
-
-proof fn later_crossings_are_limited(
-  breaths: [Breath],
-  reach: [List<Int>],
-  chamber: Int,
-  turn: Int,
-) {
-  require stays_within(breaths, reach, chamber) and 0 <= turn <= breaths.size
-  decreases breaths.size - turn
-  claim crossings(breaths, chamber) - crossings(breaths[..turn], chamber)
-    <= reach[turn..].count(crossed => crossed.has(chamber))
-
-  if turn < breaths.size {
-    later_crossings_are_limited(breaths, reach, chamber, turn + 1)
-  }
 }
