@@ -20,7 +20,7 @@
 
 ## Other rules
 - A tune may dip or repeat a note. But each note is higher than the one two before it, and the last
-  is the highest.
+  is the highest. The worked example is made by hand, and has an early squeak.
 - A note of one chamber is high A, and each further chamber is one white key lower, down to middle C.
 - A horn starts with no holes, and has at most 24 chambers, lettered without I and O.
 - No two breaths of a solo cross the same chambers in the same order.

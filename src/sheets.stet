@@ -100,7 +100,7 @@ pub fn example_sheet() -> Text {
   pigments = watercolor.pigments(seed, answer.size)
   half = Frame { left, top: 37.0, width: 89.0, height: 46.0 }
   frames = List.filled_by(answer.size, turn => {
-    Frame { left: left + F64(turn) * 37.8, top: 217.0, width: 34.0, height: 27.0 }
+    Frame { left: left + F64(turn) * 37.8, top: 219.0, width: 34.0, height: 27.0 }
   })
 
   page("{title}, a worked example", [
@@ -110,9 +110,9 @@ pub fn example_sheet() -> Text {
     painting(puzzle.horn, answer, seed, Frame { ..half, left: left + 97.0 }),
     painted_solo(puzzle.notes, pigments, Frame { ..staff_frame, top: 88.0 }),
     section("How to play", rules_in_brief, 124.0),
-    section("Working it out", example.reasoning, 171.0),
+    section("Working it out", example.reasoning, 174.0),
     exact_routes(puzzle, answer, pigments, frames),
-    section("On your own", example.advice, 253.0),
+    section("On your own", example.advice, 255.0),
   ])
 }
 
