@@ -33,7 +33,8 @@ table plan_for(grade: Grade) -> Plan {
   :hard   => Plan { note_count: 7, opening: 12, fewest_chambers: 20, fewest_at_bell: 3 }
 }
 
-pub fn compose(grade: Grade, number: Number) -> Composition {
+// It uses no port, so no clock, file or fresh random number can change what a number gives.
+pub fn compose(grade: Grade, number: Number) -> Composition uses nothing {
   claim solves(result.puzzle, result.answer)
   claim every other: List<Breath> {
     if solves(result.puzzle, other) { other == result.answer }

@@ -1,17 +1,15 @@
-// Composes puzzles in every mold, and checks each against the rules in
-// NOTES.md. `compose` itself stops at one that has a second solution.
+// Composes every puzzle in printed.txt, which has some in every mold, and checks each against the
+// rules in NOTES.md. `compose` itself stops at one that has a second solution.
 import cores
-import /src/composer { Composition, compose }
+import /src/composer { compose }
 import /src/sheets
 import /src/solver { Grade, solve }
+import ./printed { Printed, all_printed }
 
-table how_many(grade: Grade) -> Int {
-  :easy   => 30
-  :medium => 12
-  :hard   => 3
-}
+fn fault(card: Printed) -> Text? {
+  piece = compose(card.grade, card.number)
+  if not card.matches(piece) { return "it isn't the puzzle that was printed" }
 
-fn fault(piece: Composition) -> Str? {
   (puzzle, notes) = (piece.puzzle, piece.puzzle.notes)
   if puzzle.thickness.has(0) { return "the horn starts with a hole" }
 
@@ -34,15 +32,12 @@ fn fault(piece: Composition) -> Str? {
 }
 
 fn main() -> u8 {
+  cards = all_printed()
   var exit_code: u8 = 0
-  for grade in Grade.all {
-    numbers = List.filled_by(how_many(grade), i => i + 1)
-    for piece in cores.map(numbers, number => compose(grade, number)) {
-      if fault(piece) is some(why) {
-        Console.print("{grade} {piece.number}: {why}")
-        exit_code = 1
-      }
-    }
+  for at, found in cores.map(cards, card => fault(card)) {
+    why = found else continue
+    Console.print("{cards[at].grade} {cards[at].number}: {why}")
+    exit_code = 1
   }
 
   exit_code
