@@ -1,7 +1,10 @@
 import colors { Color }
+import /test/printed { all_printed }
 import ./horn_art { ice_tint, route_tint }
 import ./helpers { comb, puzzle_of, solo, stub }
+import ./paper { Paper }
 import ./pen { Lettering }
+import ./reading { DrawnHorn, passages_of, read_staff }
 
 fn gray(color: Color) -> F64 {
   light = [color.red(), color.green(), color.blue()].map(c => colors.srgb_to_linear(F64(c) / 255.0))
@@ -54,4 +57,67 @@ test "the example sheet has the rules, the reasoning and the answer" {
   sheet = example_sheet()
   expect (rules_in_brief + example.reasoning).all(line => sheet.contains(line))
   expect sheet.contains("2nd: AB to hole C")
+}
+
+// The tests from here on read whole sheets back, for every puzzle in test/printed.txt.
+fn each_piece() -> Composition {
+  card = each(all_printed())
+  attempt = solve(card.puzzle, card.grade)
+  Composition {
+    grade: card.grade,
+    number: card.number,
+    horn_name: card.horn_name,
+    puzzle: card.puzzle,
+    answer: attempt.answer else panic("a printed puzzle can be solved"),
+    steps: attempt.steps,
+  }
+}
+
+const letters = "A B C D E F G H J K L M N P Q R S T U V W X Y Z"
+const ordinals = "1st 2nd 3rd 4th 5th 6th 7th"
+
+// The pitch for a note of one chamber, of two, and so on.
+const pitches = "A5 G5 F5 E5 D5 C5 B4 A4 G4 F4 E4 D4 C4"
+
+fn word(words: Str, at: Int) -> Text { "{words.words().get(at) else panic("too few words")}" }
+
+fn expect_horn(paper: Paper, horn: Horn, writing: fn(Int) -> Text) -> DrawnHorn {
+  drawn = DrawnHorn(paper)
+  expect drawn.passages() == passages_of(horn)
+  expect drawn.writing() == List.filled_by(horn.size(), chamber => writing(chamber))
+  drawn
+}
+
+fn expect_whole_horn(paper: Paper, puzzle: Puzzle) {
+  drawn = expect_horn(paper, puzzle.horn, at => "{puzzle.thickness[at]} {word(letters, at)}")
+  passages = passages_of(puzzle.horn)
+  expect drawn.arrowed() == (passages.inlets, passages.outlets)
+}
+
+fn expect_solo(paper: Paper, notes: [Size]) {
+  drawn = read_staff(paper)
+  expect drawn.map(note => note.pitch) == notes.map(note => word(pitches, note - 1))
+  for turn, note in drawn { expect note.words == ["{notes[turn]}", word(ordinals, turn)] }
+}
+
+test "the puzzle on paper is the puzzle that was checked" {
+  piece = each_piece()
+  paper = Paper(puzzle_sheet_of(piece))
+  expect_whole_horn(paper.within(horn_frame), piece.puzzle)
+  expect_solo(paper.within(staff_frame), piece.puzzle.notes)
+  expect paper.labels.any(label => {
+    label.words == "No. {piece.number} · {piece.grade} · {piece.horn_name}"
+  })
+}
+
+test "each breath has a blank copy of the horn to work in, under its note" {
+  piece = each_piece()
+  sheet = Paper(puzzle_sheet_of(piece))
+  passages = passages_of(piece.puzzle.horn)
+  for turn, note in piece.puzzle.notes {
+    paper = sheet.within(panel(turn))
+    drawn = expect_horn(paper, piece.puzzle.horn, at => word(letters, at))
+    expect drawn.arrowed() == (passages.inlets, passages.outlets)
+    expect paper.labels[0].words.starts_with("{word(ordinals, turn)} breath: {note} chamber")
+  }
 }

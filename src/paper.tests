@@ -1,0 +1,103 @@
+// Reads an SVG sheet back into the marks that it puts on paper. It knows nothing about horns, and
+// uses none of the code that drew them.
+import ./pen { Frame, Point }
+
+// `at` is where the text is anchored, halfway up its capitals.
+pub data Label { words: Text, at: Point, size: F64, color: Text }
+
+// Straight lines through some points. A path gives one of these for each of its pieces.
+pub data Shape { points: List<Point>, fill: Text, stroke: Text, width: F64, is_dotted: Bool }
+
+pub data Oval { center: Point, across: F64 }
+
+pub data Paper { labels: List<Label> = [], shapes: List<Shape> = [], ovals: List<Oval> = [] }
+
+// Leaves out curves, which only the clef, the cup and the bell have.
+pub fn Paper.new(svg: Str) -> Paper {
+  var paper = Paper {}, groups = List<Text>()
+  for piece in svg.split('<') {
+    (tag, some(words)) = piece.cut('>') else continue
+    element = Element { tags: groups + ["{tag}"] }
+    match tag.cut(' ').0 {
+      "g" => groups.push(tag)
+      "/g" => _ = groups.pop()
+      "text" => paper.labels.push(element.label(words))
+      "path" => paper.shapes += element.shapes()
+      "ellipse" => paper.ovals.push(element.oval())
+      else => {}
+    }
+  }
+
+  paper
+}
+
+// The marks that lie wholly in this part of the page, give or take a millimeter.
+pub fn Paper.within(self, frame: Frame) -> Paper {
+  Paper {
+    labels: @labels.filter(label => holds(frame, label.at)),
+    shapes: @shapes.filter(shape => shape.points.all(point => holds(frame, point))),
+    ovals: @ovals.filter(oval => holds(frame, oval.center)),
+  }
+}
+
+fn holds(frame: Frame, point: Point) -> Bool {
+  -1.0 <= point.x - frame.left <= frame.width + 1.0
+    and -1.0 <= point.y - frame.top <= frame.height + 1.0
+}
+
+// Lengths on a sheet are rounded to a hundredth of a millimeter.
+pub fn is_at(a: Point, b: Point) -> Bool { (a.x - b.x).abs() < 0.1 and (a.y - b.y).abs() < 0.1 }
+
+// An element's own tag, after those of the groups that it inherits from.
+data Element { tags: List<Text> }
+
+fn Element.get(self, name: Str) -> Text? {
+  for _, tag in reverse @tags {
+    (_, some(rest)) = tag.cut_text(" {name}=") else continue
+    return "{rest[1..].cut_text(rest[..1]).0}"
+  }
+
+  none
+}
+
+fn Element.number(self, name: Str) -> F64 {
+  (@get(name) else "").to_float() else panic("an attribute isn't a number")
+}
+
+fn Element.label(self, words: Str) -> Label {
+  require @get("transform") is none
+
+  size = @number("font-size")
+  at = Point(@number("x"), @number("y") - 0.35 * size)
+  Label { words: words.replace("&#39;", "'"), at, size, color: @get("fill") else "none" }
+}
+
+fn Element.shapes(self) -> List<Shape> {
+  path = @get("d") else panic("a path has data")
+  if path.contains("C") or path.contains("Q") { return [] }
+  if @get("transform") is not none { panic("this reader can't move a path") }
+
+  stroke = @get("stroke") else "none"
+  path.split('M').filter(piece => not piece.is_empty()).map(piece => Shape {
+    points: piece.trim_suffix("Z").words().map(pair => point_in(pair)),
+    fill: @get("fill") else "none",
+    stroke,
+    width: if stroke == "none" { 0.0 } else { @number("stroke-width") },
+    is_dotted: @get("stroke-dasharray") is not none,
+  })
+}
+
+fn Element.oval(self) -> Oval {
+  center = if @get("transform") is some(move) {
+    point_in(move.trim_prefix("translate(").cut(')').0)
+  } else {
+    Point(@number("cx"), @number("cy"))
+  }
+
+  Oval { center, across: @number("rx") }
+}
+
+fn point_in(pair: Str) -> Point {
+  [x, y] = pair.split(',').filter_map(part => part.to_float()) else panic("not a point")
+  Point(x, y)
+}
