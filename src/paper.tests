@@ -6,7 +6,26 @@ import ./pen { Frame, Point }
 pub data Label { words: Text, at: Point, size: F64, color: Text }
 
 // Straight lines through some points. A path gives one of these for each of its pieces.
-pub data Shape { points: List<Point>, fill: Text, stroke: Text, width: F64, is_dotted: Bool }
+pub data Shape {
+  points: List<Point>,
+  fill: Text,
+  opacity: F64,
+  stroke: Text,
+  width: F64,
+  is_dotted: Bool,
+}
+
+// A point is inside if a line from it to the right crosses the outline an odd number of times.
+pub fn Shape.encloses(self, point: Point) -> Bool {
+  var is_inside = false
+  for at, a in @points {
+    b = @points[(at + 1) % @points.size]
+    if (a.y > point.y) == (b.y > point.y) { continue }
+    if a.x + (b.x - a.x) * (point.y - a.y) / (b.y - a.y) > point.x { is_inside = not is_inside }
+  }
+
+  is_inside
+}
 
 pub data Oval { center: Point, across: F64 }
 
@@ -81,6 +100,7 @@ fn Element.shapes(self) -> List<Shape> {
   path.split('M').filter(piece => not piece.is_empty()).map(piece => Shape {
     points: piece.trim_suffix("Z").words().map(pair => point_in(pair)),
     fill: @get("fill") else "none",
+    opacity: if @get("fill-opacity") is none { 1.0 } else { @number("fill-opacity") },
     stroke,
     width: if stroke == "none" { 0.0 } else { @number("stroke-width") },
     is_dotted: @get("stroke-dasharray") is not none,

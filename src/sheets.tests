@@ -2,9 +2,9 @@ import colors { Color }
 import /test/printed { all_printed }
 import ./horn_art { ice_tint, route_tint }
 import ./helpers { comb, puzzle_of, solo, stub }
-import ./paper { Paper }
+import ./paper { Paper, Shape, is_at }
 import ./pen { Lettering }
-import ./reading { DrawnHorn, passages_of, read_staff }
+import ./reading { DrawnHorn, passages_of, read_staff, runs_along }
 
 fn gray(color: Color) -> F64 {
   light = [color.red(), color.green(), color.blue()].map(c => colors.srgb_to_linear(F64(c) / 255.0))
@@ -119,5 +119,114 @@ test "each breath has a blank copy of the horn to work in, under its note" {
     drawn = expect_horn(paper, piece.puzzle.horn, at => word(letters, at))
     expect drawn.arrowed() == (passages.inlets, passages.outlets)
     expect paper.labels[0].words.starts_with("{word(ordinals, turn)} breath: {note} chamber")
+  }
+}
+
+// The centers of the hexagons that the breath may have gone into as it left.
+fn exits_of(drawn: DrawnHorn, breath: Breath) -> List<Point> {
+  if breath.exit is :hole(hole) { return [drawn.chambers[hole].center] }
+  last = drawn.chambers[breath.chambers[breath.chambers.size - 1]]
+  last.sides.filter(side => side.wall is :dotted).map(side => side.beyond)
+}
+
+fn expect_exact_route(paper: Paper, puzzle: Puzzle, answer: [Breath], turn: Int) {
+  breath = answer[turn]
+  ice = List.filled_by(puzzle.horn.size(), at => {
+    puzzle.thickness[at] - answer[..turn].count(earlier => earlier.chambers.has(at))
+  })
+
+  drawn = expect_horn(paper, puzzle.horn, at => if ice[at] == 0 { "" } else { "{ice[at]}" })
+  for at, layers in ice {
+    expect paper.ovals.any(ring => drawn.chamber_at(ring.center) == at) == (layers == 0)
+  }
+
+  // The route is a band, and an outline under it. Its arrow goes on from where it ends.
+  bands = paper.shapes.filter(shape => shape.width > drawn.radius / 2.0)
+  [(tail, tip)] = drawn.arrows() else panic("a route has one arrow")
+  expect not bands.is_empty()
+  for band in bands {
+    [start, .., end] = band.points else panic("a route has two ends")
+    stops = band.points[1..band.points.size - 1]
+    expect is_at(start, drawn.mouthpiece())
+    expect stops.map(stop => drawn.chamber_at(stop) else -1) == breath.chambers
+
+    last = stops[stops.size - 1]
+    expect exits_of(drawn, breath).any(exit => {
+      is_at(end, last.toward(exit, 0.5)) and runs_along(tail, tip, last, exit)
+    })
+  }
+
+  way_out = if breath.exit is :hole(hole) { "hole {word(letters, hole)}" } else { "the bell" }
+  route = breath.chambers.map(at => word(letters, at)).join("")
+  expect paper.labels[0].words == "{word(ordinals, turn)}: {route} to {way_out}"
+}
+
+test "each small horn of an answer shows its breath's route, and the ice that it met" {
+  piece = each_piece()
+  sheet = Paper(answer_sheet_of(piece))
+  for turn in 0..piece.answer.size {
+    expect_exact_route(sheet.within(panel(turn)), piece.puzzle, piece.answer, turn)
+  }
+}
+
+// A wash is known by its color, which is that of the dab behind its note.
+fn expect_painting(sheet: Paper, frame: Frame, staff: Frame, horn: Horn, answer: [Breath]) {
+  drawn = expect_horn(sheet.within(frame), horn, at => word(letters, at))
+  pigments = read_staff(sheet.within(staff)).map(note => {
+    sheet.shapes.first_where(shape => shape.opacity < 1.0 and shape.encloses(note.head))?.fill
+      else panic("a note has no color")
+  })
+
+  expect Set.of(pigments).size == answer.size
+  for turn, breath in answer {
+    wash = sheet.shapes.filter(shape => shape.fill == pigments[turn])
+    expect wash.all(coat => 0.0 < coat.opacity < 0.5)
+    expect_wash(wash.filter(coat => not is_spatter(coat, drawn.radius)), drawn, breath)
+  }
+}
+
+fn is_spatter(coat: Shape, radius: F64) -> Bool {
+  coat.points.all(point => point.distance_to(coat.points[0]) < radius / 3.0)
+}
+
+fn expect_wash(wash: [Shape], drawn: DrawnHorn, breath: Breath) {
+  for at, cell in drawn.chambers {
+    is_painted = coats_at(wash, cell.center) > 0
+    if not breath.chambers.has(at) { expect is_painted == (breath.exit == :hole(at)) }
+  }
+
+  // Washes lie side by side, so one may pass above a chamber's center or below it.
+  for at in breath.chambers {
+    center = drawn.chambers[at].center
+    expect List
+      .filled_by(41, i => center.moved(0.0, F64(i - 20) * 0.03 * drawn.radius))
+      .any(point => coats_at(wash, point) > 0)
+  }
+
+  // It blooms just past the bell's wall, or in the hole.
+  past = if breath.exit is :bell { 0.5 * drawn.radius } else { 0.0 }
+  expect exits_of(drawn, breath).any(exit => coats_at(wash, exit.moved(past, 0.0)) >= 2)
+}
+
+fn coats_at(wash: [Shape], point: Point) -> Int { wash.count(coat => coat.encloses(point)) }
+
+test "each wash follows its own breath, in the color of its note" {
+  piece = each_piece()
+  sheet = Paper(answer_sheet_of(piece))
+  expect_solo(sheet.within(staff_frame), piece.puzzle.notes)
+  expect_painting(sheet, horn_frame, staff_frame, piece.puzzle.horn, piece.answer)
+}
+
+test "the example's pictures show the puzzle and the answer that its words describe" {
+  (puzzle, answer) = (example.puzzle, solo("ABCEG-bell AB-C ABDF-G ABD-F A-B"))
+  sheet = Paper(example_sheet())
+  half = Frame { left, top: 37.0, width: 89.0, height: 46.0 }
+  staff = Frame { ..staff_frame, top: 88.0 }
+  expect_whole_horn(sheet.within(half), puzzle)
+  expect_solo(sheet.within(staff), puzzle.notes)
+  expect_painting(sheet, Frame { ..half, left: 109.0 }, staff, puzzle.horn, answer)
+  for turn in 0..answer.size {
+    frame = Frame { left: left + F64(turn) * 37.8, top: 219.0, width: 34.0, height: 27.0 }
+    expect_exact_route(sheet.within(frame), puzzle, answer, turn)
   }
 }
