@@ -2,8 +2,9 @@
 // uses none of the code that drew them.
 import ./pen { Frame, Point }
 
-// `at` is where the text is anchored, halfway up its capitals.
-pub data Label { words: Text, at: Point, size: F64, color: Text }
+// `at` is where the text is anchored, halfway up its capitals. `layer` counts the shapes that were
+// drawn before it.
+pub data Label { words: Text, at: Point, size: F64, color: Text, layer: Int }
 
 // Straight lines through some points. A path gives one of these for each of its pieces.
 pub data Shape {
@@ -27,6 +28,20 @@ pub fn Shape.encloses(self, point: Point) -> Bool {
   is_inside
 }
 
+// The color that this shape gives to a point, if it hides what was there.
+pub fn Shape.color_at(self, point: Point) -> Text? {
+  for at in 1..@points.size {
+    if distance_from(@points[at - 1], @points[at], point) < @width / 2.0 { return @stroke }
+  }
+
+  if @fill != "none" and @opacity == 1.0 and @encloses(point) { @fill } else { none }
+}
+
+fn distance_from(a: Point, b: Point, point: Point) -> F64 {
+  along = (point.x - a.x) * (b.x - a.x) + (point.y - a.y) * (b.y - a.y)
+  point.distance_to(a.toward(b, (along / a.distance_to(b).powi(2)).clamp(0.0, 1.0)))
+}
+
 pub data Oval { center: Point, across: F64 }
 
 pub data Paper { labels: List<Label> = [], shapes: List<Shape> = [], ovals: List<Oval> = [] }
@@ -40,7 +55,7 @@ pub fn Paper.new(svg: Str) -> Paper {
     match tag.cut(' ').0 {
       "g" => groups.push(tag)
       "/g" => _ = groups.pop()
-      "text" => paper.labels.push(element.label(words))
+      "text" => paper.labels.push(element.label(words, layer: paper.shapes.size))
       "path" => paper.shapes += element.shapes()
       "ellipse" => paper.ovals.push(element.oval())
       else => {}
@@ -83,12 +98,12 @@ fn Element.number(self, name: Str) -> F64 {
   (@get(name) else "").to_float() else panic("an attribute isn't a number")
 }
 
-fn Element.label(self, words: Str) -> Label {
+fn Element.label(self, words: Str, layer: Int) -> Label {
   require @get("transform") is none
 
   size = @number("font-size")
   at = Point(@number("x"), @number("y") - 0.35 * size)
-  Label { words: words.replace("&#39;", "'"), at, size, color: @get("fill") else "none" }
+  Label { words: words.replace("&#39;", "'"), at, size, color: @get("fill") else "none", layer }
 }
 
 fn Element.shapes(self) -> List<Shape> {

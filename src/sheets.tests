@@ -230,3 +230,34 @@ test "the example's pictures show the puzzle and the answer that its words descr
     expect_exact_route(sheet.within(frame), puzzle, answer, turn)
   }
 }
+
+fn color_named(name: Str) -> Color { colors.parse(name) else panic("not a color") }
+
+// Each number's color is set against what's really under it on the sheet.
+fn expect_legible(svg: Str) {
+  sheet = Paper(svg)
+  for label in sheet.labels {
+    expect label.size >= 2.47  // 7 points
+    expect 10.0 <= label.at.x <= 200.0 and 10.0 <= label.at.y <= 287.0
+    expect sheet.labels.filter(
+      other => other.at.distance_to(label.at) < (label.size + other.size) / 2.0
+    ) == [label]
+    if label.words.to_int() is none { continue }
+
+    expect sheet.shapes[label.layer..].all(shape => shape.color_at(label.at) is none)
+    under = sheet.shapes[..label.layer].filter_map(shape => shape.color_at(label.at))
+    expect contrast(color_named(label.color), color_named(under.last() else "#ffffff")) >= 7.0
+  }
+}
+
+test "no number is covered, crowded, faint in gray or off the page" {
+  piece = each_piece()
+  expect_legible(each(puzzle_sheet_of(piece), answer_sheet_of(piece)))
+}
+
+test "nor is any on the example" { expect_legible(example_sheet()) }
+
+test "a puzzle sheet is the same whatever the answer and the steps are" {
+  piece = each_piece()
+  expect puzzle_sheet_of(Composition { ..piece, answer: [], steps: [] }) == puzzle_sheet_of(piece)
+}
