@@ -1,6 +1,9 @@
+import /test/printed { all_printed }
+import ./composer { Composition }
 import ./horn { Horn, chamber_name, max_chambers }
 import ./routes { routes_of_length }
 import ./rules { Breath, Exit, Puzzle }
+import ./solver { solve }
 
 // Its chambers are lettered like this:
 //        C
@@ -44,6 +47,20 @@ pub fn solo(text: Str) -> List<Breath> {
 
 pub fn puzzle_of(drawing: Str, thickness: [Size], notes: [Size]) -> Puzzle {
   Puzzle { horn: Horn.from_drawing(drawing), thickness, notes }
+}
+
+// Runs the test once for each puzzle in test/printed.txt, without taking the time to compose it.
+pub fn each_piece() -> Composition {
+  card = each(all_printed())
+  attempt = solve(card.puzzle, card.grade)
+  Composition {
+    grade: card.grade,
+    number: card.number,
+    horn_name: card.horn_name,
+    puzzle: card.puzzle,
+    answer: attempt.answer else panic("a printed puzzle can be solved"),
+    steps: attempt.steps,
+  }
 }
 
 // Makes up a performance by playing the solo backward, so that it's always legal. Each pick chooses

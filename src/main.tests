@@ -1,5 +1,5 @@
 // These tests run the real main on a simulated machine.
-import server/scenarios { CommandResult, read_file, run_command }
+import server/scenarios { CommandResult, read_file, read_file_bytes, run_command }
 
 fn with_tool(scene: fn()) { scenarios.run(main, autostart: false, scene) }
 
@@ -13,6 +13,21 @@ test "what it makes is printed, or saved if there's a file to save it in" with s
     expect printed.exit_code == 0 and printed.stdout.starts_with("No. 1 · easy · Goat horn\n")
     expect run_command("steps easy 1 -o steps.txt") == CommandResult {}
     expect read_file("steps.txt") == printed.stdout
+  })
+}
+
+test "each command makes its own thing, for the grade and number that it's given" with scenarios {
+  piece = compose(:easy, 2)
+  (command, expected) = each(
+    ("example", sheets.example_sheet().into_bytes()),
+    ("puzzle easy 2", sheets.puzzle_sheet_of(piece).into_bytes()),
+    ("answer easy 2", sheets.answer_sheet_of(piece).into_bytes()),
+    ("steps easy 2", wording.walkthrough(piece).into_bytes()),
+    ("sound easy 2", sound.record([8, 7, 6, 4, 1])),
+  )
+  with_tool(() => {
+    expect run_command("{command} -o made") == CommandResult {}
+    expect read_file_bytes("made") == expected
   })
 }
 

@@ -1,7 +1,6 @@
 import colors { Color }
-import /test/printed { all_printed }
 import ./horn_art { ice_tint, route_tint }
-import ./helpers { comb, puzzle_of, solo, stub }
+import ./helpers { comb, each_piece, puzzle_of, solo, stub }
 import ./paper { Paper, Shape, is_at }
 import ./pen { Lettering }
 import ./reading { DrawnHorn, passages_of, read_staff, runs_along }
@@ -60,19 +59,6 @@ test "the example sheet has the rules, the reasoning and the answer" {
 }
 
 // The tests from here on read whole sheets back, for every puzzle in test/printed.txt.
-fn each_piece() -> Composition {
-  card = each(all_printed())
-  attempt = solve(card.puzzle, card.grade)
-  Composition {
-    grade: card.grade,
-    number: card.number,
-    horn_name: card.horn_name,
-    puzzle: card.puzzle,
-    answer: attempt.answer else panic("a printed puzzle can be solved"),
-    steps: attempt.steps,
-  }
-}
-
 const letters = "A B C D E F G H J K L M N P Q R S T U V W X Y Z"
 const ordinals = "1st 2nd 3rd 4th 5th 6th 7th"
 

@@ -18,6 +18,14 @@ test "$shown" = "example $puzzles$answers"
 "$PROGRAM" sound easy 3 -o solo.wav
 cmp solo.wav winter/easy-3.wav
 
+# A file is named for the puzzle that it holds.
+for name in $puzzles; do
+  caption="No. ${name#*-} · ${name%-*} ·"
+  grep -q ">$caption" "winter/$name.svg"
+  grep -q ">Answer to $caption" "winter/$name-answer.svg"
+  grep -q "^$caption" "winter/$name-steps.txt"
+done
+
 # The largest number works too.
 "$PROGRAM" book last --from 9223372036854775807 --each 1
 grep -q 'No. 9223372036854775807' last/hard-9223372036854775807.svg
