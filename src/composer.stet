@@ -33,8 +33,28 @@ table plan_for(grade: Grade) -> Plan {
   :hard   => Plan { note_count: 7, opening: 12, fewest_chambers: 20, fewest_at_bell: 3 }
 }
 
+// A higher note crosses fewer chambers. The tune may dip, but each note is higher than the one two
+// before it, and the last is higher than all the rest.
+spec fn climbs(notes: [Size]) -> Bool {
+  (every turn in 2..notes.size { notes[turn] < notes[turn - 2] })
+    and (every turn in 0..notes.size - 1 { notes[notes.size - 1] < notes[turn] })
+}
+
+// It runs from high A, which is one chamber, down to middle C.
+spec fn is_in_range(notes: [Size]) -> Bool {
+  every note in notes { 1 <= note <= 13 }
+}
+
 // It uses no port, so no clock, file or fresh random number can change what a number gives.
 pub fn compose(grade: Grade, number: Number) -> Composition uses nothing {
+  claim result.grade == grade and result.number == number
+  claim climbs(result.puzzle.notes) and is_in_range(result.puzzle.notes)
+  claim result.puzzle.notes.size == match grade {
+    :easy => 5
+    :medium => 6
+    :hard => 7
+  }
+
   claim solves(result.puzzle, result.answer)
   claim every other: List<Breath> {
     if solves(result.puzzle, other) { other == result.answer }
@@ -46,6 +66,10 @@ pub fn compose(grade: Grade, number: Number) -> Composition uses nothing {
 }
 
 fn search(grade: Grade, number: Number) -> Composition {
+  claim result.grade == grade and result.number == number
+  claim climbs(result.puzzle.notes) and is_in_range(result.puzzle.notes)
+  claim result.puzzle.notes.size == plan_for(grade).note_count
+
   var rng = random.stream(number, Int(grade))
   molds = molds_for(grade)
   mold = molds[(number - 1) % molds.size]
@@ -56,6 +80,8 @@ fn search(grade: Grade, number: Number) -> Composition {
     var drafts: List<Draft> = [Draft.empty()]
     ending = rng.between(1, 3)
     for turn in reverse 0..plan.note_count {
+      invariant every draft in drafts { has_tune(draft, plan.note_count - turn) }
+
       aim = plan.opening - (plan.opening - ending) * turn / (plan.note_count - 1)
       drafts = lengthen(drafts, mold, grade, aim, turn, edit rng)
     }
@@ -81,6 +107,10 @@ fn search(grade: Grade, number: Number) -> Composition {
   }
 }
 
+spec fn has_tune(draft: Draft, note_count: Int) -> Bool {
+  climbs(draft.notes()) and is_in_range(draft.notes()) and draft.walks.size == note_count
+}
+
 // Returns the best drafts that have one more breath, at this turn, whose note is close to `aim`.
 fn lengthen(
   drafts: [Draft],
@@ -90,6 +120,10 @@ fn lengthen(
   turn: Int,
   edit rng: random.Rng,
 ) -> List<Draft> {
+  spec note_count = plan_for(grade).note_count - turn
+  proved require aim <= 12 and every draft in drafts { has_tune(draft, note_count - 1) }
+  claim every draft in result { has_tune(draft, note_count) }
+
   if drafts.is_empty() { return [] }
 
   var scored = List<(Int, Draft)>(), seen = Set<(List<List<Spot>>, List<Spot>)>()
@@ -97,6 +131,8 @@ fn lengthen(
   // The first breath is the hardest to find, since it has to make all the holes that are left.
   tries = if turn == 0 { 3 * tries_per_note } else { tries_per_note }
   for _ in 0..tries {
+    invariant every entry in scored { has_tune(entry.1, note_count) }
+
     parent = drafts[rng.below(drafts.size)]
     note = aim + if parent.walks.is_empty() { 0 } else { rng.between(-2, 1) }
     if not can_precede(note, parent.notes()) { continue }
@@ -115,8 +151,11 @@ fn lengthen(
   scored.first_items(drafts_kept).map(((_, draft)) => draft)
 }
 
-// The tune may dip, but each note is higher than the one two before it, and the last is highest.
 fn can_precede(note: Int, later: [Size]) -> Bool {
+  claim if climbs(later) and is_in_range(later) and 1 <= note <= 13 {
+    result == climbs([note] + later)
+  }
+
   note >= 1 and note > (later.get(1) else later.first() else 0)
 }
 

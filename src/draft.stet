@@ -31,6 +31,8 @@ pub fn Draft.puzzle(self, mold: Mold) -> Puzzle {
 
 // Puts a random breath before the others. Returns none if that one doesn't work out.
 pub fn Draft.with_earlier_breath(self, mold: Mold, note: Size, edit rng: random.Rng) -> Draft? {
+  claim if result is some(longer) { longer.notes() == [note] + @notes() }
+
   walk = try @wander(mold, note, edit rng)
   if @walks.has(walk) { return none }
 
@@ -67,6 +69,8 @@ pub fn Draft.with_earlier_breath(self, mold: Mold, note: Size, edit rng: random.
 
 // A walk that seldom brushes against itself, since one that does can often be taken in two orders.
 fn Draft.wander(self, mold: Mold, length: Size, edit rng: random.Rng) -> List<Spot>? {
+  claim if result is some(walk) { walk.size == length }
+
   var walk = List<Spot>(), here = mold.mouthpiece
   for _ in 0..length {
     choices =

@@ -8,6 +8,10 @@ const space = 2.3  // between two lines of the staff
 // The steps of the scale from the staff's middle line, B, down to the note. One chamber is high A.
 pub fn steps_below_middle(note: Size) -> Int { note - 7 }
 
+pub proof fn lower_notes_travel_farther(a: Size, b: Size) {
+  claim (steps_below_middle(a) > steps_below_middle(b)) == (a > b)
+}
+
 // A treble clef, in units of `space`, around the line for G.
 const clef = "M.15,.55C-.5,.3 -.45,-.75 .3,-.8C1.25,-.8 1.35,.95 .1,1C-1.3,1 -1.6,-.5 -.6,-1.4C.1,-2.05 .9,-2.7 .75,-3.7C.7,-4.1 .55,-4.3 .4,-4.4C-.2,-3.9 -.35,-3.2 -.2,-2.4L.55,1.7C.7,2.6 -.5,2.8 -.65,2.1a.17,.17 0 1 1 .1,.15"
 
