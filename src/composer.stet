@@ -3,9 +3,11 @@
 //
 // Any change here, or to the molds or the solver, changes which puzzle each number gives.
 import random
+import ./deductions { works_out }
 import ./draft { Draft }
 import ./horn { Spot }
 import ./molds { Mold, molds_for }
+import ./referee { needs_no_guess }
 import ./rules { Breath, Puzzle, solves }
 import ./solver { Attempt, Grade, Step, solve }
 import ./uniqueness { is_only_solution }
@@ -60,8 +62,11 @@ pub fn compose(grade: Grade, number: Number) -> Composition uses nothing {
     if solves(result.puzzle, other) { other == result.answer }
   }
 
+  claim works_out(result.puzzle, result.steps, grade)
+
   piece = search(grade, number)
   if not is_only_solution(piece.puzzle, piece.answer) { panic("the solver took an unsound step") }
+  if not needs_no_guess(piece.puzzle, piece.steps, grade) { panic("the solver made a leap") }
   piece
 }
 

@@ -87,7 +87,7 @@ pub fn melt(edit ice: [Size], breath: Breath) {
   }
 }
 
-fn can_travel(horn: Horn, breath: Breath) -> Bool {
+pub fn can_travel(horn: Horn, breath: Breath) -> Bool {
   claim result == is_route(horn, breath)
 
   [first, ..] = breath.chambers else return false

@@ -1,5 +1,6 @@
 import random
 import ./helpers { every_solution, comb, looped, played_backward, puzzle_of, solo, stub }
+import ./referee { is_sound }
 
 fn attempt(puzzle: Puzzle) -> Attempt { solve(puzzle, :hard) }
 
@@ -31,7 +32,8 @@ fn Step.is_true_of(self, solution: [Breath]) -> Bool {
   }
 }
 
-// Returns the steps, having checked each against all the solutions that the slow model finds.
+// Returns the steps, having checked each against all the solutions that the slow model finds, and
+// against the steps before it.
 fn checked_steps(drawing: Str, picks: [(u8, u16)]) -> List<Step> {
   (puzzle, played) = played_backward(drawing, picks)
   solutions = every_solution(puzzle)
@@ -39,6 +41,7 @@ fn checked_steps(drawing: Str, picks: [(u8, u16)]) -> List<Step> {
 
   result = solve(puzzle, :hard)
   expect solutions.all(solution => result.steps.all(step => step.is_true_of(solution)))
+  for at, step in result.steps { expect is_sound(puzzle, result.steps[..at], step) }
   if result.answer is some(answer) { expect solutions == [answer] }
   result.steps
 }

@@ -1,0 +1,55 @@
+import ./chambers { Chambers }
+import ./helpers { each_piece, puzzle_of, solo, stub }
+
+test "accepts the steps of every printed puzzle, but not under an easier grade" {
+  piece = each_piece()
+  for limit in Grade.all {
+    expect needs_no_guess(piece.puzzle, piece.steps, limit) == (Int(limit) >= Int(piece.grade))
+  }
+}
+
+test "refuses steps that stop short, or come before what they rest on" {
+  piece = each_piece()
+  expect not needs_no_guess(piece.puzzle, piece.steps[..3], :hard)
+  expect not needs_no_guess(piece.puzzle, piece.steps.reversed(), :hard)
+}
+
+// The same step, with its first route left off the list.
+fn shortened(step: Step) -> Step? {
+  match step {
+    :squeak(turn, routes, hole) => :squeak(turn, routes[1..], hole)
+    :fork(turn, routes, crosses, avoids) => :fork(turn, routes[1..], crosses, avoids)
+    :clash(turn, route, other, rivals) => :clash(turn, route, other, rivals[1..])
+    else => none
+  }
+}
+
+test "refuses a squeak, a fork or a clash that leaves out a route" {
+  piece = each_piece()
+  for at, step in piece.steps {
+    short = shortened(step) else continue
+    expect not is_sound(piece.puzzle, piece.steps[..at], short)
+  }
+}
+
+fn routes(text: Str) -> List<Route> {
+  solo(text).map(breath => Route { breath, crosses: Chambers.empty(), hole: Chambers.empty() })
+}
+
+// The answer is ABCD-bell ABC-D A-B, so what each of these steps concludes is true. But on the bare
+// sheet, none has the reason that it gives.
+test "refuses a lucky guess of any kind" {
+  puzzle = puzzle_of(stub, [3, 2, 2, 1], [4, 3, 1])
+  (none_of, c, d) = (Chambers.empty(), Chambers.one(2), Chambers.one(3))
+  guess = each(
+    Step.too_far(1, d),
+    :needs_all(2, [1]),
+    :used_up(3, [1]),
+    :only_route(1, routes("ABC-D")[0]),
+    :squeak(1, routes("ABC-D ABD-bell"), d),
+    :fork(1, routes("ABC-D ABD-bell"), c, none_of),
+    :fork(1, routes("ABC-D ABD-bell"), none_of, d),
+    :clash(0, routes("ABDC-B")[0], 2, routes("A-B")),
+  )
+  expect not is_sound(puzzle, [], guess)
+}
