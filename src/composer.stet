@@ -5,6 +5,7 @@
 import random
 import ./deductions { works_out }
 import ./draft { Draft }
+import ./grading { needs_its_grade }
 import ./horn { Spot }
 import ./molds { Mold, molds_for }
 import ./referee { needs_no_guess }
@@ -63,10 +64,19 @@ pub fn compose(grade: Grade, number: Number) -> Composition uses nothing {
   }
 
   claim works_out(result.puzzle, result.steps, grade)
+  claim every easier: Grade {
+    every other: List<Step> {
+      if Int(easier) < Int(grade) { not works_out(result.puzzle, other, easier) }
+    }
+  }
 
   piece = search(grade, number)
   if not is_only_solution(piece.puzzle, piece.answer) { panic("the solver took an unsound step") }
   if not needs_no_guess(piece.puzzle, piece.steps, grade) { panic("the solver made a leap") }
+  if not needs_its_grade(piece.puzzle, piece.steps, grade) {
+    panic("the solver missed an easier step")
+  }
+
   piece
 }
 

@@ -82,8 +82,9 @@ fn is_full_list(puzzle: Puzzle, earlier: [Step], turn: Int, routes: [Route], lim
 }
 
 // Stops once it has found more than `most_routes`.
-fn routes_left(puzzle: Puzzle, earlier: [Step], turn: Int) -> List<Breath> {
+pub fn routes_left(puzzle: Puzzle, earlier: [Step], turn: Int) -> List<Breath> {
   require is_turn(puzzle, turn)
+  claim result.all_distinct(breath => breath)
   claim every breath in result { is_left(puzzle, earlier, turn, breath) }
   claim if result.size <= most_routes {
     every breath: Breath {
@@ -136,9 +137,9 @@ fn possible_holes(puzzle: Puzzle, earlier: [Step], turn: Int) -> List<Int> {
   })
 }
 
-data Crossings { fewest: Int, most: Int }
+pub data Crossings { fewest: Int, most: Int }
 
-fn count_crossings(earlier: [Step], chamber: Int, count: Size, aside: [Int]) -> Crossings {
+pub fn count_crossings(earlier: [Step], chamber: Int, count: Size, aside: [Int]) -> Crossings {
   claim result.fewest == fewest_crossings(earlier, chamber, count, aside)
   claim result.most == most_crossings(earlier, chamber, count, aside)
 
@@ -155,7 +156,7 @@ fn count_crossings(earlier: [Step], chamber: Int, count: Size, aside: [Int]) -> 
   Crossings { fewest, most }
 }
 
-fn in_reach(puzzle: Puzzle, earlier: [Step], turn: Int) -> List<Bool> {
+pub fn in_reach(puzzle: Puzzle, earlier: [Step], turn: Int) -> List<Bool> {
   require is_turn(puzzle, turn)
   claim result.size == puzzle.horn.size()
   claim every chamber, is_in in result { is_in == is_in_reach(puzzle, earlier, turn, chamber) }
@@ -240,7 +241,7 @@ fn cannot_both_be(
   false
 }
 
-fn numbers_below(count: Size) -> List<Int> {
+pub fn numbers_below(count: Size) -> List<Int> {
   claim result == range_list(0, count)
 
   List.filled_by(count, number => Int(number))

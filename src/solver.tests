@@ -1,6 +1,7 @@
 import random
+import ./grading { needs_its_grade }
 import ./helpers { every_solution, comb, looped, played_backward, puzzle_of, solo, stub }
-import ./referee { is_sound }
+import ./referee { is_sound, needs_no_guess }
 
 fn attempt(puzzle: Puzzle) -> Attempt { solve(puzzle, :hard) }
 
@@ -42,6 +43,8 @@ fn checked_steps(drawing: Str, picks: [(u8, u16)]) -> List<Step> {
   result = solve(puzzle, :hard)
   expect solutions.all(solution => result.steps.all(step => step.is_true_of(solution)))
   for at, step in result.steps { expect is_sound(puzzle, result.steps[..at], step) }
+  expect needs_its_grade(puzzle, result.steps, result.grade())
+  expect needs_no_guess(puzzle, result.steps, result.grade()) == (result.answer is not none)
   if result.answer is some(answer) { expect solutions == [answer] }
   result.steps
 }
