@@ -1,9 +1,8 @@
 // Shows that a puzzle can't be worked out by deductions of an easier grade, in any order. It finds
 // a point at which they have nothing to add, and no chain of them can get past such a point.
 import ./deductions {
-  End, could_be_hole, fewest_crossings, follows, is_allowed, is_beside, is_in_reach, is_left,
-  is_near, is_settled, is_turn, lists_all, most_crossings, must_cross, must_miss, says_crosses,
-  says_misses, strikes, works_out,
+  End, could_be_hole, fewest_crossings, follows, is_allowed, is_in_reach, is_left, is_near, is_turn,
+  lists_all, most_crossings, must_cross, must_miss, says_crosses, says_misses, works_out,
 }
 import ./notebook { Route }
 import ./referee { count_crossings, in_reach, numbers_below, routes_left }
@@ -41,6 +40,7 @@ pub fn needs_its_grade(puzzle: Puzzle, steps: [Step], grade: Grade) -> Bool {
     }
   }
 
+  // Any other chain only ever learns what's known here, so it's left with these two routes too.
   prove is_stuck(puzzle, known, limit)
   prove every other: List<Step> { not works_out(puzzle, other, limit) } by {
     if works_out(puzzle, other, limit) {

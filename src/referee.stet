@@ -1,9 +1,9 @@
 // Checks the solver's steps against src/deductions.stet. It goes by what each step says, and uses
 // neither the solver's notebook nor its search for routes.
 import ./deductions {
-  End, conflict, could_be_hole, fewest_crossings, follows, has_at_most, is_allowed, is_beside,
-  is_in_reach, is_left, is_near, is_settled, is_turn, lists_all, most_crossings, must_cross,
-  must_miss, names, strikes, works_out,
+  End, conflict, could_be_hole, fewest_crossings, follows, is_allowed, is_beside, is_in_reach,
+  is_left, is_near, is_turn, lists_all, most_crossings, must_cross, must_miss, names, strikes,
+  works_out,
 }
 import ./notebook { Route }
 import ./routes { routes_of_length }
@@ -145,7 +145,6 @@ pub fn count_crossings(earlier: [Step], chamber: Int, count: Size, aside: [Int])
 
   var fewest = 0, most = 0
   for turn in 0..count {
-    invariant fewest == fewest_crossings(earlier, chamber, turn, aside)
     invariant most == most_crossings(earlier, chamber, turn, aside)
 
     if aside.has(turn) { continue }

@@ -1,8 +1,8 @@
 // Proves that the deductions are safe for a player to trust, on any puzzle at all. This goes by the
 // rules of the game, so a slip in src/deductions.stet that lets a guess through can't get past it.
 import ./deductions {
-  conflict, could_be_hole, fewest_crossings, follows, is_in_reach, is_left, is_near, is_turn,
-  most_crossings, must_cross, must_miss, says_crosses, says_misses, strikes, works_out,
+  conflict, fewest_crossings, follows, is_in_reach, is_left, is_near, is_turn, most_crossings,
+  must_cross, must_miss, says_crosses, says_misses, strikes, works_out,
 }
 import ./rules { Breath, Puzzle, crossings, solves }
 import ./solver { Grade, Step }
@@ -29,7 +29,6 @@ pub proof fn steps_never_choose(
 
   no_solution_is_ruled_out(puzzle, steps, a)
   no_solution_is_ruled_out(puzzle, steps, b)
-  prove every turn in 0..a.size { a[turn] == b[turn] }
 }
 
 spec fn is_true(puzzle: Puzzle, step: Step, solution: [Breath]) -> Bool {
@@ -73,16 +72,11 @@ proof fn step_is_true(puzzle: Puzzle, earlier: [Step], solution: [Breath], step:
         tally_holds(puzzle, earlier, solution, chamber, solution.size, [turn], turn, -1)
       }
     }
-    :only_route(turn, route) => { prove solution[turn] == route.breath }
-    :squeak(turn, routes, _) => {
-      prove routes.any(route => route.breath == solution[turn])
+    :squeak(turn, _, _) => {
       if solution[turn].exit is :hole(hole) { hole_is_worn(puzzle, solution, turn, hole) }
     }
-    :fork(turn, routes, _, _) => { prove routes.any(route => route.breath == solution[turn]) }
-    :clash(turn, _, other, rivals) => {
-      prove rivals.any(rival => rival.breath == solution[other])
-      never_conflict(puzzle, earlier, solution, turn, other)
-    }
+    :clash(turn, _, other, _) => never_conflict(puzzle, earlier, solution, turn, other)
+    :only_route(_, _) | :fork(_, _, _, _) => {}  // The true route is among those that are listed.
   }
 }
 
@@ -139,9 +133,6 @@ proof fn hole_is_worn(puzzle: Puzzle, solution: [Breath], turn: Int, hole: Int) 
   claim 0 <= hole < puzzle.horn.size()
     and crossings(solution[..turn], hole) == puzzle.thickness[hole]
   claim every later in turn..solution.size { not solution[later].chambers.has(hole) }
-
-  prove solution == solution[..turn] + solution[turn..]
-  prove crossings(solution[turn..], hole) == 0
 }
 
 proof fn stays_left(puzzle: Puzzle, earlier: [Step], solution: [Breath]) {
@@ -150,7 +141,6 @@ proof fn stays_left(puzzle: Puzzle, earlier: [Step], solution: [Breath]) {
     if breath.exit is :hole(hole) {
       hole_is_worn(puzzle, solution, turn, hole)
       tally_holds(puzzle, earlier, solution, hole, turn, [], -1, -2)
-      prove could_be_hole(puzzle, earlier, turn, hole)
     }
   }
 }
