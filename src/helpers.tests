@@ -86,37 +86,75 @@ pub fn played_backward(drawing: Str, picks: [(u8, u16)]) -> (Puzzle, List<Breath
 // The slow and obvious model: it tries every step of every breath in turn, by the sheet's words.
 pub fn every_solution(puzzle: Puzzle) -> List<List<Breath>> {
   var found = List<List<Breath>>()
-  explore(puzzle, puzzle.thickness, [], [], edit found)
+  explore(puzzle, puzzle.thickness, [], edit found)
   found
 }
 
-fn explore(
-  puzzle: Puzzle,
-  ice: [Size],
-  done: [Breath],
-  walk: [Int],
-  edit found: List<List<Breath>>,
-) {
+fn explore(puzzle: Puzzle, ice: [Size], done: [Breath], edit found: List<List<Breath>>) {
   if done.size == puzzle.notes.size {
     if ice.sum() == 0 { found.push(done) }
     return
   }
 
-  horn = puzzle.horn
+  for breath in playable(puzzle.horn, ice, puzzle.notes[done.size], []) {
+    explore(puzzle, melted(ice, breath), done + [breath], edit found)
+  }
+}
+
+// For each turn, every breath that some solution has there. A loose puzzle can have millions of
+// solutions, so this goes on just once from each state of the ice.
+pub fn breaths_in_solutions(puzzle: Puzzle) -> List<Set<Breath>> {
+  var used = List.filled(puzzle.notes.size, Set<Breath>()), seen = Map<(Int, List<Size>), Bool>()
+  _ = can_finish(puzzle, 0, puzzle.thickness, edit used, edit seen)
+  used
+}
+
+fn can_finish(
+  puzzle: Puzzle,
+  turn: Int,
+  ice: [Size],
+  edit used: [Set<Breath>],
+  edit seen: Map<(Int, List<Size>), Bool>,
+) -> Bool {
+  if ice.any(layers => layers > puzzle.notes.size - turn) { return false }
+  if turn == puzzle.notes.size { return true }
+  if seen.get((turn, copy ice)) is some(answer) { return answer }
+
+  var is_finished = false
+  for breath in playable(puzzle.horn, ice, puzzle.notes[turn], []) {
+    if can_finish(puzzle, turn + 1, melted(ice, breath), edit used, edit seen) {
+      used[turn].add(breath)
+      is_finished = true
+    }
+  }
+
+  seen[(turn, copy ice)] = is_finished
+  is_finished
+}
+
+fn melted(ice: [Size], breath: Breath) -> List<Size> {
+  var thinner = copy ice
+  for chamber in breath.chambers { thinner[chamber] -= 1 }
+  thinner
+}
+
+// The breaths that begin with this walk, and that the ice allows.
+fn playable(horn: Horn, ice: [Size], note: Size, walk: [Int]) -> List<Breath> {
+  var breaths = List<Breath>()
   here = if walk.last() is some(last) { horn.chambers[last] } else { horn.mouthpiece }
-  is_spent = walk.size == puzzle.notes[done.size]
+  is_spent = walk.size == note
   if is_spent and horn.bell.any(spot => spot.touches(here)) {
-    explore(puzzle, ice, done + [Breath { chambers: walk, exit: :bell }], [], edit found)
+    breaths.push(Breath { chambers: walk, exit: :bell })
   }
 
   for next, spot in horn.chambers {
     if not spot.touches(here) or walk.has(next) { continue }
     if is_spent and ice[next] == 0 {
-      explore(puzzle, ice, done + [Breath { chambers: walk, exit: :hole(next) }], [], edit found)
+      breaths.push(Breath { chambers: walk, exit: :hole(next) })
     } else if not is_spent and ice[next] > 0 {
-      var thinner = copy ice
-      thinner[next] -= 1
-      explore(puzzle, thinner, done, walk + [next], edit found)
+      breaths += playable(horn, ice, note, walk + [next])
     }
   }
+
+  breaths
 }

@@ -1,6 +1,6 @@
 import random
 import ./grading { needs_its_grade }
-import ./helpers { every_solution, comb, looped, played_backward, puzzle_of, solo, stub }
+import ./helpers { breaths_in_solutions, comb, looped, played_backward, puzzle_of, solo, stub }
 import ./referee { is_sound, needs_no_guess }
 
 fn attempt(puzzle: Puzzle) -> Attempt { solve(puzzle, :hard) }
@@ -17,19 +17,19 @@ test "gives no answer if there are two, or none" {
   expect attempt(puzzle_of(stub, [3, 2, 2, 2], [4, 3, 1])).answer is none
 }
 
-// Whether the step is true of this solution.
-fn Step.is_true_of(self, solution: [Breath]) -> Bool {
+// Whether the step is true of a solution that has this breath at this turn.
+fn Step.is_true_of(self, at: Int, breath: Breath) -> Bool {
+  crossed = Chambers.of(breath.chambers)
   match self {
-    :too_far(turn, chambers) => not solution[turn].chambers.any(chamber => chambers.has(chamber))
-    :needs_all(chamber, turns) => turns.all(turn => solution[turn].chambers.has(chamber))
-    :used_up(chamber, turns) => not turns.any(turn => solution[turn].chambers.has(chamber))
-    :only_route(turn, route) => solution[turn] == route.breath
-    :squeak(turn, _, hole) => solution[turn].exit is :hole(exit) and hole == Chambers.one(exit)
-    :fork(turn, _, crosses, avoids) => {
-      crossed = Chambers.of(solution[turn].chambers)
-      crossed.has_all(crosses) and not crossed.meets(avoids)
-    }
-    :clash(turn, route, _, _) => solution[turn] != route.breath
+    :too_far(turn, chambers) => at != turn or not crossed.meets(chambers)
+    :needs_all(chamber, turns) => not turns.has(at) or crossed.has(chamber)
+    :used_up(chamber, turns) => not turns.has(at) or not crossed.has(chamber)
+    :only_route(turn, route) => at != turn or breath == route.breath
+    :squeak(turn, _, hole) =>
+      at != turn or (breath.exit is :hole(exit) and hole == Chambers.one(exit))
+    :fork(turn, _, crosses, avoids) =>
+      at != turn or (crossed.has_all(crosses) and not crossed.meets(avoids))
+    :clash(turn, route, _, _) => at != turn or breath != route.breath
   }
 }
 
@@ -37,23 +37,32 @@ fn Step.is_true_of(self, solution: [Breath]) -> Bool {
 // against the steps before it.
 fn checked_steps(drawing: Str, picks: [(u8, u16)]) -> List<Step> {
   (puzzle, played) = played_backward(drawing, picks)
-  solutions = every_solution(puzzle)
-  expect solutions.has(played)
+  used = breaths_in_solutions(puzzle)
+  for turn, breath in played { expect used[turn].has(breath) }
 
   result = solve(puzzle, :hard)
-  expect solutions.all(solution => result.steps.all(step => step.is_true_of(solution)))
+  for turn, breaths in used {
+    expect breaths.all(breath => result.steps.all(step => step.is_true_of(turn, breath)))
+  }
+
   for at, step in result.steps { expect is_sound(puzzle, result.steps[..at], step) }
   expect needs_its_grade(puzzle, result.steps, result.grade())
   expect needs_no_guess(puzzle, result.steps, result.grade()) == (result.answer is not none)
-  if result.answer is some(answer) { expect solutions == [answer] }
+  if result.answer is some(answer) { expect used == answer.map(breath => Set.of([breath])) }
   result.steps
 }
 
 test "no step is a guess: each is true of every solution" (picks: [(u8, u16); 5]) {
+  set_time_limit(120s)
   _ = checked_steps(each(comb, looped), picks)
 }
 
+test "the same, for five long breaths that have millions of solutions" {
+  _ = checked_steps(comb, [(153, 63); 5])
+}
+
 test "the same, on enough climbing tunes to try the harder steps often" {
+  set_time_limit(120s)
   var rng = random.new(1), steps = List<Step>()
   for _ in 0..1000 {
     steps += checked_steps(

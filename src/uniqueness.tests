@@ -1,4 +1,4 @@
-import ./helpers { comb, every_solution, looped, played_backward, puzzle_of, solo, stub }
+import ./helpers { breaths_in_solutions, comb, looped, played_backward, puzzle_of, solo, stub }
 
 test "accepts the one solution, and nothing else" {
   puzzle = puzzle_of(stub, [3, 2, 2, 1], [4, 3, 1])
@@ -14,5 +14,6 @@ test "a choice of holes makes a second solution" {
 
 test "agrees with the slow model" (picks: [(u8, u16); 4]) {
   (puzzle, played) = played_backward(each(comb, looped), picks)
-  expect is_only_solution(puzzle, played) == (every_solution(puzzle) == [played])
+  is_unique = breaths_in_solutions(puzzle) == played.map(breath => Set.of([breath]))
+  expect is_only_solution(puzzle, played) == is_unique
 }
