@@ -22,6 +22,7 @@
 - A tune may dip or repeat a note. But each note is higher than the one two before it, and the last
   is the highest. The worked example is made by hand, and has an early squeak.
 - A note of one chamber is high A, and each further chamber is one white key lower, down to middle C.
+- A squeak is a medium step even if its breath has only one route left.
 - A horn starts with no holes, and has at most 24 chambers, lettered without I and O.
 - No two breaths of a solo cross the same chambers in the same order.
 - A puzzle's number picks its mold and its palette in rotation. Two numbers can give the same

@@ -30,25 +30,48 @@ command line, and 1 if something can't be saved.
 
 ## How sure it is
 
-**Checked for every puzzle, by a check that's proved.** The answer obeys the rules, and there's no
-other solution, not even another order of chambers or another way out. A search tries every way to
-play the puzzle, and it's proved to miss none. If it found a second solution, the program would stop
-and draw nothing for that puzzle. The rules are `solves` in src/rules.stet. Which hexagons touch,
-which the rules take as given, is only tested.
+**Checked for every puzzle, by checks that are proved.** If one of these failed, the program would
+stop and draw nothing for that puzzle. That they always pass is only tested.
 
-**Checked for every puzzle, by code that's only tested.** The solver reaches the answer without
-guessing, and its hardest step is of the puzzle's grade. Its steps are tested against every solution
-that a slow, plain search finds. A grade is measured by the deductions in the table, and a person
-may see a shortcut that isn't among them.
+- The answer obeys the rules, and there's no other solution, not even another order of chambers or
+  another way out. The rules are `solves` in src/rules.stet.
+- You never have to guess. Each step follows from the sheet and the steps before it, a step that
+  lists a breath's routes lists all that are left, and the steps leave one route for each breath.
+- The grade is right. No step is harder than it, and the deductions of an easier grade can't finish
+  the puzzle, in any order. The deductions are those in the table, which `follows` in
+  src/deductions.stet spells out. A person may see a shortcut that isn't among them.
 
-**Only tested.** Composing comes to an end, the tune climbs, and a number gives the same puzzle
-each time. The sheets show the puzzle that was checked, their numbers stand out in gray, and the
-sound has the staff's pitches. No lettering is under 7 points, which is checked as it's drawn.
+**Proved.**
+
+- Those deductions never rule out a solution, of any puzzle, so they can't pick one of two.
+- A composed tune has the table's number of notes, of 1 to 13 chambers each. Each note is higher
+  than the one two before it, and the last is the highest.
+- A note that travels farther is more steps down the scale. Where it's drawn and how it sounds are
+  only tested.
+
+The proofs stop at the puzzle and the steps in memory. They take as given which hexagons touch, and
+they don't cover the worked example, which is made by hand. All of that is tested.
+
+**Only tested.**
+
+- Composing comes to an end, and a horn starts with no holes.
+- A number keeps its puzzle. The compiler ensures that composing reads no clock, file or fresh
+  random number, and test/printed.txt pins 51 puzzles, in every grade and mold.
+- The paper shows the puzzle that was checked. For those 51 and the example, tests read the SVG back
+  by where its marks are: walls, thicknesses, letters, arrows, notes, exact routes and washes. They
+  don't render it, so they don't see fonts, the curves of the cup and bell, or the watercolor filter.
+- On the same sheets, each number is uncovered and stands out in gray. No lettering is under
+  7 points, which is also checked as it's drawn.
+- A puzzle sheet doesn't depend on the answer or the steps.
+- `steps` prints every step, in order, in words that say what it concluded.
+- The sound has the staff's pitches.
 
 ## Where things are
 
 - **The puzzle:** horn, rules, and the proved check in routes and uniqueness.
 - **Solving:** solver, with notebook, atlas and chambers. wording explains its steps.
+- **Checking the steps:** deductions defines them, and soundness proves them safe. referee checks
+  that the solver's steps follow, and grading that easier ones wouldn't do.
 - **Composing:** composer grows a draft backward from the last note, inside one of the molds.
 - **Output:** sheets lays out horn_art, staff and watercolor, which draw with pen. The rest are
   example, sound and book.
