@@ -79,3 +79,69 @@ test "a walkthrough leaves out no step, keeps their order, and marks the harder 
 
   expect solo(routes.join(" ")) == piece.answer
 }
+
+// What a sentence names, in order: its ordinals, numbers, chambers, routes and bells.
+fn named_in(sentence: Str) -> List<Text> {
+  sentence.replace("'s", "").words().map(word => "{word.trim_chars(punctuation)}").filter(word => {
+    word == "bell" or word[0].is_digit() or word == word.upper_ascii()
+  })
+}
+
+const punctuation = ascii_set(",.:")
+
+fn turn_names(turns: [Int]) -> List<Text> {
+  turns.map(turn => "{["1st", "2nd", "3rd", "4th", "5th", "6th", "7th"][turn]}")
+}
+
+fn letters_where(puzzle: Puzzle, is_named: fn(Int) -> Bool) -> List<Text> {
+  var letters = List<Text>()
+  for chamber in 0..puzzle.horn.size() {
+    if is_named(chamber) { letters.push(chamber_name(chamber)) }
+  }
+
+  letters
+}
+
+fn route_names(routes: [Route]) -> List<Text> {
+  var names = List<Text>()
+  for route in routes {
+    names.push(route.breath.chambers.map(chamber => chamber_name(chamber)).join(""))
+    names.push(if route.breath.exit is :hole(hole) { chamber_name(hole) } else { "bell" })
+  }
+
+  names
+}
+
+// The referee checks a step in memory. A player needs all of it on paper, with no route left out.
+test "a sentence names every breath, chamber and route of its step, and no others" {
+  piece = each_piece()
+  puzzle = piece.puzzle
+  for step in piece.steps {
+    sentence = explain(puzzle, step)
+    expect named_in(sentence) == match step {
+      :too_far(turn, chambers) => {
+        is_reversed = sentence.contains("anything but")
+        ["{puzzle.notes[turn]}"]
+          + turn_names([turn])
+          + letters_where(puzzle, at => chambers.has(at) != is_reversed)
+      }
+      :needs_all(chamber, turns) | :used_up(chamber, turns) =>
+        ["{chamber_name(chamber)}", "{puzzle.thickness[chamber]}"] + turn_names(turns)
+      :only_route(turn, route) => turn_names([turn]) + route_names([route])
+      :squeak(turn, routes, hole) =>
+        turn_names([turn]) + route_names(routes) + letters_where(puzzle, at => hole.has(at))
+      :fork(turn, routes, crosses, avoids) => turn_names([turn])
+        + route_names(routes)
+        + letters_where(puzzle, at => crosses.has(at))
+        + letters_where(puzzle, at => avoids.has(at))
+      :clash(turn, route, other, rivals) =>
+        turn_names([other]) + route_names(rivals) + turn_names([turn]) + route_names([route])
+    }
+  }
+}
+
+test "a fork that only crosses, or only misses, says which" {
+  (routes, none_of) = ([route("ABD-bell"), route("ABD-C")], Chambers.empty())
+  expect words(:fork(1, routes, Chambers.one(3), none_of)).ends_with("Either way, it crosses D.")
+  expect words(:fork(1, routes, none_of, Chambers.one(2))).ends_with("Either way, it misses C.")
+}
