@@ -243,6 +243,49 @@ test "no number is covered, crowded, faint in gray or off the page" {
 
 test "nor is any on the example" { expect_legible(example_sheet()) }
 
+// The other tests take a unit of the drawing for a millimeter, and the paper for white.
+test "every kind of sheet is a whole page of white A4" {
+  piece = each_piece()
+  lines = each(puzzle_sheet_of(piece), answer_sheet_of(piece), example_sheet()).lines()
+  expect lines[0].contains(`width="210mm" height="297mm" viewBox="0 0 210 297"`)
+  expect lines.filter(line => line.contains("<rect"))
+    == [`<rect width="210" height="297" fill="#ffffff"/>`]
+}
+
+// A blank horn is meant to be fainter than the pencil marks that go on it.
+test "a puzzle's walls and arrows show in gray" {
+  piece = each_piece()
+  sheet = Paper(puzzle_sheet_of(piece))
+  thickest_ice = ice_tint(piece.puzzle.notes.size)
+  for line in straight_lines(sheet.within(horn_frame)) {
+    expect contrast(color_named(line.stroke), thickest_ice) >= 2.0
+  }
+
+  for turn in 0..panel_count {
+    for line in straight_lines(sheet.within(panel(turn))) {
+      expect contrast(color_named(line.stroke), color_named("#ffffff")) >= 2.0
+    }
+  }
+}
+
+fn straight_lines(paper: Paper) -> List<Shape> {
+  lines = paper.shapes.filter(shape => shape.points.size == 2)
+  expect not lines.is_empty()
+  lines
+}
+
+test "a puzzle sheet has all the rules, and an answer says how to read it" {
+  piece = each_piece()
+  expect last_words(puzzle_sheet_of(piece), "How to play") == rules_in_brief
+  expect last_words(answer_sheet_of(piece), "How to read the answer") == how_to_read
+}
+
+fn last_words(svg: Str, heading: Str) -> List<Text> {
+  words = Paper(svg).labels.map(label => label.words)
+  at = words.find_where(line => line == heading) else panic("no such heading")
+  words[at + 1..]
+}
+
 test "a puzzle sheet is the same whatever the answer and the steps are" {
   piece = each_piece()
   expect puzzle_sheet_of(Composition { ..piece, answer: [], steps: [] }) == puzzle_sheet_of(piece)
