@@ -1,4 +1,5 @@
 import colors { Color }
+import ./composer { compose }
 import ./horn_art { ice_tint, route_tint }
 import ./helpers { comb, each_piece, puzzle_of, solo, stub }
 import ./paper { Paper, Shape, is_at }
@@ -289,4 +290,14 @@ fn last_words(svg: Str, heading: Str) -> List<Text> {
 test "a puzzle sheet is the same whatever the answer and the steps are" {
   piece = each_piece()
   expect puzzle_sheet_of(Composition { ..piece, answer: [], steps: [] }) == puzzle_sheet_of(piece)
+}
+
+test "the four palettes take turns, by the puzzle's number" {
+  piece = compose(:easy, 1)
+  palettes = List.filled_by(5, i => {
+    sheet = Paper(answer_sheet_of(Composition { ..piece, number: i + 1 }))
+    Set.of(sheet.shapes.filter(shape => shape.opacity < 1.0).map(shape => shape.fill)).keys()
+  })
+
+  expect Set.of(palettes[..4]).size == 4 and palettes[4] == palettes[0]
 }

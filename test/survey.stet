@@ -12,6 +12,9 @@ fn fault(card: Printed) -> Text? {
 
   (puzzle, notes) = (piece.puzzle, piece.puzzle.notes)
   if puzzle.thickness.has(0) { return "the horn starts with a hole" }
+  if Set.of(piece.answer.map(breath => breath.chambers)).size < notes.size {
+    return "two breaths cross the same chambers in the same order"
+  }
 
   for limit in Grade.all {
     is_solved = solve(puzzle, limit).answer == piece.answer
