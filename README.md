@@ -54,7 +54,7 @@ they don't cover the worked example, which is made by hand. All of that is teste
 
 **Only tested.**
 
-- Composing comes to an end, and a horn starts with no holes.
+- Composing comes to an end, a horn starts with no holes, and no two breaths are alike.
 - A number keeps its puzzle. The compiler ensures that composing reads no clock, file or fresh
   random number, and test/printed.txt pins 51 puzzles, in every grade and mold.
 - The paper shows the puzzle that was checked. For those 51 and the example, tests read the SVG back
@@ -62,8 +62,10 @@ they don't cover the worked example, which is made by hand. All of that is teste
   don't render it, so they don't see fonts, the curves of the cup and bell, or the watercolor filter.
 - On the same sheets, each number is uncovered and stands out in gray. No lettering is under
   7 points, which is also checked as it's drawn.
-- A puzzle sheet doesn't depend on the answer or the steps.
-- `steps` prints every step, in order, in words that say what it concluded.
+- A puzzle sheet is a page of A4 with the rules on it, and its walls show in gray. It doesn't depend
+  on the answer or the steps.
+- `steps` prints every step, in order, with all the breaths, chambers and routes that it's about.
+- A book has each puzzle that was asked for, in order, with the answers last.
 - The sound has the staff's pitches.
 
 ## Where things are
