@@ -1,10 +1,21 @@
 // Reads an SVG sheet back into the marks that it puts on paper. It knows nothing about horns, and
 // uses none of the code that drew them.
 import ./pen { Frame, Point }
+import ./typeface { width_of }
 
 // `at` is where the text is anchored, halfway up its capitals. `layer` counts the shapes that were
-// drawn before it.
-pub data Label { words: Text, at: Point, size: F64, color: Text, layer: Int }
+// drawn before it. `extent` is the room that it takes in a wide font, with its tails.
+pub data Label { words: Text, at: Point, size: F64, color: Text, layer: Int, extent: Frame }
+
+pub fn Label.overlaps(self, other: Label) -> Bool {
+  (a, b) = (@extent, other.extent)
+  -a.width < a.left - b.left < b.width and -a.height < a.top - b.top < b.height
+}
+
+// A printer may not reach the last 10 mm of a page of A4, at its sides.
+pub fn Label.is_within_margins(self) -> Bool {
+  10.0 <= @extent.left and @extent.left + @extent.width <= 200.0
+}
 
 // Straight lines through some points. A path gives one of these for each of its pieces.
 pub data Shape {
@@ -98,12 +109,22 @@ fn Element.number(self, name: Str) -> F64 {
   (@get(name) else "").to_float() else panic("an attribute isn't a number")
 }
 
-fn Element.label(self, words: Str, layer: Int) -> Label {
+fn Element.label(self, escaped: Str, layer: Int) -> Label {
   require @get("transform") is none
 
   size = @number("font-size")
   at = Point(@number("x"), @number("y") - 0.35 * size)
-  Label { words: words.replace("&#39;", "'"), at, size, color: @get("fill") else "none", layer }
+  words = escaped.replace("&#39;", "'")
+  width = size * width_of(words, @get("font-family") else "", @get("font-weight") else "normal")
+  left = match @get("text-anchor") else "start" {
+    "start" => at.x
+    "middle" => at.x - width / 2.0
+    "end" => at.x - width
+    else => panic("no such anchor")
+  }
+
+  extent = Frame { left, top: @number("y") - 0.76 * size, width, height: size }
+  Label { words, at, size, color: @get("fill") else "none", layer, extent }
 }
 
 fn Element.shapes(self) -> List<Shape> {

@@ -244,6 +244,20 @@ test "no number is covered, crowded, faint in gray or off the page" {
 
 test "nor is any on the example" { expect_legible(example_sheet()) }
 
+test "the longest caption is clear of the title" {
+  caption = "No. 9223372036854775807 · medium · Ram's horn"
+  puzzle = puzzle_of(stub, [3, 2, 2, 1], [4, 3, 1])
+  sheet = Paper(answer_sheet(caption, puzzle, solo("ABCD-bell ABC-D A-B"), seed: 1))
+  expect sheet.labels[..2].map(label => label.words) == [title, "Answer to {caption}"]
+  expect not sheet.labels[0].overlaps(sheet.labels[1])
+}
+
+test "the first rule fits on a puzzle sheet, in a wide font" {
+  sheet = Paper(puzzle_sheet("No. 1", puzzle_of(stub, [3, 2, 2, 1], [4, 3, 1])))
+  [rule] = sheet.labels.filter(label => label.words == rules_in_brief[0]) else panic("not one")
+  expect rule.is_within_margins()
+}
+
 // The other tests take a unit of the drawing for a millimeter, and the paper for white.
 test "every kind of sheet is a whole page of white A4" {
   piece = each_piece()
