@@ -244,6 +244,21 @@ test "no number is covered, crowded, faint in gray or off the page" {
 
 test "nor is any on the example" { expect_legible(example_sheet()) }
 
+fn expect_room_for_words(svg: Str) {
+  labels = Paper(svg).labels
+  expect labels.filter(label => not label.is_within_margins()).map(label => label.words) == []
+  for at, label in labels {
+    expect labels[at + 1..].filter(other => label.overlaps(other)).map(other => other.words) == []
+  }
+}
+
+test "no line of words runs into another or off the page, whatever the puzzle's number" {
+  piece = Composition { ..each_piece(), number: each(1, Int.max_value()) }
+  expect_room_for_words(each(puzzle_sheet_of(piece), answer_sheet_of(piece)))
+}
+
+test "nor does any on the example" { expect_room_for_words(example_sheet()) }
+
 test "the longest caption is clear of the title" {
   caption = "No. 9223372036854775807 · medium · Ram's horn"
   puzzle = puzzle_of(stub, [3, 2, 2, 1], [4, 3, 1])
