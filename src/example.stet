@@ -22,7 +22,7 @@ pub const story: List<Text> = [
 ]
 
 pub const reasoning: List<Text> = [
-  "1.  The 1st breath finds no holes yet, so it runs to the bell: by C and E, or by D and F. Which? Wait and see.",
+  "1.  The 1st breath finds no holes yet, so it runs to the bell: by C and E, or D and F. Which? Wait and see.",
   "2.  The 2nd is a squeak, only two chambers long. It crosses A and B, and has to escape at C or D.",
   "3.  D has two layers, and only one breath has been blown, so D can’t be a hole yet. The hole is C.",
   "4.  Only the 1st breath could have worn C through. So the squeak proves that it went by C, E and G.",

@@ -32,7 +32,7 @@ fn panel(index: Int) -> Frame {
 }
 
 const rules_in_brief: List<Text> = [
-  "Trace each breath from the mouthpiece, through as many chambers as its note says.",
+  "Trace each breath from the mouthpiece, for as many chambers as its note says.",
   "It passes thin walls but not thick ones, and never crosses a chamber twice.",
   "A chamber’s number is its layers of ice. Each breath that crosses it melts one.",
   "A chamber with none left is a hole. A later breath that steps into it escapes there.",
@@ -153,10 +153,11 @@ fn painting(horn: Horn, answer: [Breath], seed: Int, frame: Frame) -> Html {
   ])
 }
 
+// The caption has a line of its own, since its number may have 19 digits.
 fn heading(caption: Str) -> Html {
   Html.join([
-    write(title, Point(left, 17.0), :title, 9.0, :start),
-    write(caption, Point(left + width, 18.8), :label, 3.6, :end),
+    write(title, Point(left, 13.6), :title, 9.0, :start),
+    write(caption, Point(left + width, 21.2), :label, 3.6, :end),
     stroke(polyline([Point(left, 24.0), Point(left + width, 24.0)]), soft_ink, 0.2),
   ])
 }
@@ -171,7 +172,7 @@ fn under_label(frame: Frame) -> Frame {
 
 fn closing_words(label: Str, lines: [Text]) -> Html {
   frame = panel(panel_count)
-  Html.join([panel_label(label, frame), paragraph(lines, Point(frame.left, frame.top + 7.5), 3.2)])
+  Html.join([panel_label(label, frame), paragraph(lines, Point(frame.left, frame.top + 7.5), 3.0)])
 }
 
 fn paragraph(lines: [Text], start: Point, size: F64) -> Html {
