@@ -312,6 +312,13 @@ medium 12, Ox horn, 11 7 5 5 4 1
     1 1     1 1 )
      1 2 2 1
 
+medium 75, Cornet, 9 10 6 5 4 1
+       1 1   1 )
+> 6 5 2 2   1 )
+     3 1   1 1 )
+    1 2   1 1 )
+       2 2 1
+
 medium 9223372036854775807, Ram's horn, 11 8 7 5 6 3
             3   )
  > 6     1 3 1 )
