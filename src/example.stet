@@ -33,6 +33,6 @@ pub const reasoning: List<Text> = [
 pub const advice: List<Text> = [
   "Where to look: the short, late notes can’t get far. Chambers that few breaths can reach say the most.",
   "Easy puzzles need only distances, counting layers, and spotting a breath with one route left.",
-  "Medium ones also need what a breath’s two or three routes agree on, such as the hole that they end at.",
+  "Medium ones also need what a breath’s two or three routes agree on, or when its hole was made.",
   "Hard ones also need you to set two breaths side by side, and strike a route that leaves the other none.",
 ]
