@@ -17,10 +17,10 @@ Build it with `stet build -o trumpet`. Then:
     ./trumpet steps medium 12                 # the reasoning, a line at a time, if you're stuck
     ./trumpet sound medium 12 -o solo.wav
 
-Open winter/book.html in a browser to print the whole book, answers last. Sheets are A4. Without
-`-o`, a command prints what it makes, and a file that's already there is replaced. A hard puzzle
-usually takes a second or two to compose, and now and then fifteen. The exit code is 2 for a wrong
-command line, and 1 if something can't be saved.
+Open winter/book.html in a browser to print the whole book, answers last. Sheets are A4, and the
+book shrinks them by 7% on US Letter. Without `-o`, a command prints what it makes, and a file
+that's already there is replaced. A hard puzzle usually takes a second or two to compose, and now
+and then fifteen. The exit code is 2 for a wrong command line, and 1 if something can't be saved.
 
 | Grade | Notes | The hardest deduction that it needs |
 |-|-|-|
@@ -59,9 +59,12 @@ they don't cover the worked example, which is made by hand. All of that is teste
   random number, and test/printed.txt pins 52 puzzles, in every grade and mold.
 - The paper shows the puzzle that was checked. For those 52 and the example, tests read the SVG back
   by where its marks are: walls, thicknesses, letters, arrows, notes, exact routes and washes. They
-  don't render it, so they don't see fonts, the curves of the cup and bell, or the watercolor filter.
+  don't render it, so they don't see the curves of the cup and bell, or the watercolor filter.
 - On the same sheets, each number is uncovered and stands out in gray. No lettering is under
-  7 points, which is also checked as it's drawn.
+  7 points on A4, which is also checked as it's drawn.
+- No line of words runs into another or off the page. Sheets use your machine's fonts, and the tests
+  go by the widths of DejaVu, which is a wide one.
+- The example's advice names each kind of step, under its grade.
 - A puzzle sheet is a page of A4 with the rules on it, and its walls show in gray. It doesn't depend
   on the answer or the steps.
 - `steps` prints every step, in order, with all the breaths, chambers and routes that it's about.

@@ -1,6 +1,5 @@
 // How wide a line of words can come out. A sheet carries no fonts, so a machine that lacks the ones
-// that it names uses its own. These widths are DejaVu's, the usual stand-in on Linux and a wide
-// one.
+// that it names uses its own. These widths are those of DejaVu, a wide stand-in on Linux.
 
 // In thousandths of the type's size: the characters from a space to ~, and then ’ and ·.
 const serif: List<Int> = [
