@@ -1,6 +1,6 @@
 import cli
 import io
-import ./book { save_book }
+import ./book { Count, save_book }
 import ./composer { Number, compose }
 import ./sheets
 import ./solver { Grade }
@@ -25,8 +25,6 @@ data Contents {
   first: Number = 1,  // the number to start from
   count: Count = 3,   // how many puzzles of each grade
 } where count - 1 <= Int.max_value() - first, "the numbers would run past the largest"
-
-type Count = Int where it >= 1
 
 Command is cli.Cli
 Contents is cli.Cli { first as "--from", count as "--each" }
