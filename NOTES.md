@@ -8,6 +8,9 @@
 5. The tune climbs, and a lower note always travels farther.
 6. I can read every number in gray print, and the puzzle sheet gives nothing away.
 7. The same grade and number always give the same puzzle, so an answer printed later still fits.
+   That holds in a book or alone.
+8. A finished book has as many puzzles of each grade as I asked for, and no two are the same.
+9. A number is left out of a book only if that book already has its puzzle.
 
 ## Other rules
 - The hole that a breath escapes by doesn't count in its note. Nor do the mouthpiece and the bell.
@@ -18,6 +21,8 @@
 - A climbing tune may dip, or repeat a note. But each note is higher than the one two before it, and
   the last is the highest. The worked example is made by hand, and has an early squeak.
 - Two numbers may give the same puzzle.
+- A book that runs out of numbers stops at the first repeat that it can't replace, and names that one
+  on standard error alone. What it has saved stays, and so does an older book.html.
 - A note of one chamber is high A, and each further chamber is one white key lower, down to middle C.
 - A horn starts with no holes, and has at most 24 chambers, lettered without I and O.
 - No two breaths of a solo cross the same chambers in the same order.

@@ -22,6 +22,19 @@ book shrinks them by 7% on US Letter. Without `-o`, a command prints what it mak
 that's already there is replaced. A hard puzzle usually takes a second or two to compose, and now
 and then fifteen. The exit code is 2 for a wrong command line, and 1 if something can't be saved.
 
+A book never has the same puzzle twice. For each grade it takes the numbers in order from `--from`,
+leaves out any whose puzzle it already has, and goes on until it has `--each`. So
+`book b --from 613 --each 4` has hard 613, 614, 615 and 617, and prints:
+
+    hard 616 repeats hard 613, so it's left out.
+    hard ends at 617.
+
+Two puzzles are the same if their notes are, in order, and their chambers pair off with the same
+thickness, neighbors and openings on the mouthpiece and the bell. Letters, positions, mold and
+palette don't matter. Separate books may share a puzzle, even if their numbers don't overlap, and
+the other commands take every number. A book removes no file from its folder. If leaving a number
+out would take it past the largest, it says so, saves no book.html and exits with 1.
+
 | Grade | Notes | The hardest deduction that it needs |
 |-|-|-|
 | easy | 5 | A chamber is too far for a note, a chamber's layers are all accounted for, or a breath has one route left |
@@ -48,6 +61,10 @@ stop and draw nothing for that puzzle. That they always pass is only tested.
   than the one two before it, and the last is the highest.
 - A note that travels farther is more steps down the scale. Where it's drawn and how it sounds are
   only tested.
+- For each grade, a finished book chooses as many puzzles as you asked for, and no two are the same.
+  Each is the puzzle that its number gives alone, and a number is skipped only if one of them is the
+  same as its puzzle. The definition is `are_same` in src/sameness.stet. Which files are saved, and
+  what's printed about them, are only tested.
 
 The proofs stop at the puzzle and the steps in memory. They take as given which hexagons touch, and
 they don't cover the worked example, which is made by hand. All of that is tested.
@@ -68,7 +85,8 @@ they don't cover the worked example, which is made by hand. All of that is teste
 - A puzzle sheet is a page of A4 with the rules on it, and its walls show in gray. It doesn't depend
   on the answer or the steps.
 - `steps` prints every step, in order, with all the breaths, chambers and routes that it's about.
-- A book has each puzzle that was asked for, in order, with the answers last.
+- A book has files for just the puzzles that it chose, and shows them in order, with the answers
+  last. It names each number that it left out, and where that grade ends.
 - The sound has the staff's pitches.
 
 ## Where things are
@@ -78,5 +96,6 @@ they don't cover the worked example, which is made by hand. All of that is teste
 - **Checking the steps:** deductions defines them, and soundness proves them safe. referee checks
   that the solver's steps follow, and grading that easier ones wouldn't do.
 - **Composing:** composer grows a draft backward from the last note, inside one of the molds.
+- **Choosing a book's puzzles:** selection leaves out those that sameness finds to be repeats.
 - **Output:** sheets lays out horn_art, staff and watercolor, which draw with pen. The rest are
   example, sound and book.

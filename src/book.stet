@@ -2,15 +2,14 @@
 import cores
 import io
 import markup
-import ./composer { Number, compose }
+import ./composer { Composition, Number, compose }
 import ./rules { Puzzle }
 import ./sameness { are_same }
+import ./selection { Count, Entry, Selection, are_all_different }
 import ./sheets
 import ./solver { Grade }
 import ./sound
 import ./wording
-
-pub type Count = Int where it >= 1
 
 // How many puzzles are handed to the processor's cores at a time.
 const batch_size = 16
@@ -31,40 +30,70 @@ pub fn save_book(folder: Path, first: Number, count: Count) {
   )
 }
 
-data Entry { number: Number, puzzle: Puzzle }
-
-spec fn are_all_different(entries: [Entry]) -> Bool {
-  every at, entry in entries {
-    every earlier in entries[..at] { not are_same(earlier.puzzle, entry.puzzle) }
-  }
+spec fn covers(entries: [Entry], number: Int, puzzle: Puzzle) -> Bool {
+  any entry in entries { entry.number == number or are_same(entry.puzzle, puzzle) }
 }
 
-// Returns the puzzles that it saved.
+// Returns the puzzles that it saved, and prints which numbers it left out.
 fn save_grade(folder: Path, grade: Grade, first: Number, count: Count) -> List<Entry> {
   claim if succeeds { result.size == count }
   claim if succeeds { are_all_different(result) }
-
-  var entries = List<Entry>()
-  while entries.size < count {
-    done = entries.size
-    numbers = List.filled_by(min(batch_size, count - done), i => first + done + i)
-    entries += cores.map(numbers, number => save_puzzle(folder, grade, number))
+  claim if succeeds {
+    every entry in result { entry.puzzle == compose(grade, entry.number).puzzle }
   }
 
-  entries
+  // No number is skipped, unless the book has its puzzle.
+  claim if succeeds {
+    every later in result {
+      every number in first..later.number { covers(result, number, compose(grade, number).puzzle) }
+    }
+  }
+
+  var chosen = Selection(first, count)
+  while chosen.missing > 0 {
+    invariant chosen.entries.size + chosen.missing == count
+    invariant every entry in chosen.entries {
+      entry.number <= chosen.last and entry.puzzle == compose(grade, entry.number).puzzle
+    }
+
+    invariant every number in first..=chosen.last {
+      covers(chosen.entries, number, compose(grade, number).puzzle)
+    }
+
+    var kept = List<Composition>()
+    for piece in cores.map(chosen.upcoming(batch_size), number => compose(grade, number)) {
+      invariant every entry in chosen.entries {
+        entry.number <= chosen.last and entry.puzzle == compose(grade, entry.number).puzzle
+      }
+
+      invariant every number in first..=chosen.last {
+        covers(chosen.entries, number, compose(grade, number).puzzle)
+      }
+
+      if chosen.consider(piece) is some(original) {
+        io.write_stdout("{grade} {piece.number} repeats {grade} {original}, so it's left out.\n")
+      } else {
+        kept.push(piece)
+      }
+    }
+
+    _ = cores.map(kept, piece => save_puzzle(folder, piece))
+  }
+
+  has_gaps = chosen.last - first >= count
+  if has_gaps { io.write_stdout("{grade} ends at {chosen.last}.\n") }
+  chosen.entries
 }
 
 // A puzzle's files all begin with this.
 fn name_of(grade: Grade, number: Number) -> Text { "{grade}-{number}" }
 
-fn save_puzzle(folder: Path, grade: Grade, number: Number) -> Entry {
-  piece = compose(grade, number)
-  name = name_of(grade, number)
+fn save_puzzle(folder: Path, piece: Composition) {
+  name = name_of(piece.grade, piece.number)
   io.save("{folder}/{name}.svg", sheets.puzzle_sheet_of(piece))
   io.save("{folder}/{name}-answer.svg", sheets.answer_sheet_of(piece))
   io.save("{folder}/{name}-steps.txt", wording.walkthrough(piece))
   io.save("{folder}/{name}.wav", sound.record(piece.puzzle.notes))
-  Entry { number, puzzle: piece.puzzle }
 }
 
 const style: Html = embed "book_style.html"

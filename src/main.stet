@@ -1,7 +1,8 @@
 import cli
 import io
-import ./book { Count, save_book }
+import ./book { save_book }
 import ./composer { Number, compose }
+import ./selection { Count }
 import ./sheets
 import ./solver { Grade }
 import ./sound
@@ -23,7 +24,7 @@ data Output {
 
 data Contents {
   first: Number = 1,  // the number to start from
-  count: Count = 3,   // how many puzzles of each grade
+  count: Count = 3,   // how many different puzzles of each grade
 } where count - 1 <= Int.max_value() - first, "the numbers would run past the largest"
 
 Command is cli.Cli
