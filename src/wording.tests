@@ -1,3 +1,4 @@
+import /test/printed { printed }
 import ./helpers { comb, each_piece, puzzle_of, solo, stub }
 import ./solver { solve }
 
@@ -144,4 +145,10 @@ test "a fork that only crosses, or only misses, says which" {
   (routes, none_of) = ([route("ABD-bell"), route("ABD-C")], Chambers.empty())
   expect words(:fork(1, routes, Chambers.one(3), none_of)).ends_with("Either way, it crosses D.")
   expect words(:fork(1, routes, none_of, Chambers.one(2))).ends_with("Either way, it misses C.")
+}
+
+test "step 17 of medium 7 lists three routes, and doesn't say \"Either way\"" {
+  puzzle = printed(:medium, 7).puzzle
+  expect explain(puzzle, solve(puzzle, :medium).steps[16])
+    == "The 4th breath goes ABDGMN to hole K, ABEGMN to hole K or ABEJMN to hole K. In each case, it misses C, F, H, L and P."
 }
