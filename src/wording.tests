@@ -152,3 +152,15 @@ test "step 17 of medium 7 lists three routes, and doesn't say \"Either way\"" {
   expect explain(puzzle, solve(puzzle, :medium).steps[16])
     == "The 4th breath goes ABDGMN to hole K, ABEGMN to hole K or ABEJMN to hole K. In each case, it misses C, F, H, L and P."
 }
+
+// This counts the routes as a reader does, by the ways out that the sentence names.
+test "a step sums up two routes with \"Either way\", and three with \"In each case\"" {
+  piece = each_piece()
+  for step in piece.steps {
+    sentence = explain(piece.puzzle, step)
+    routes = sentence.count(" to hole ") + sentence.count(" to the bell")
+    sums_up = step is :fork(_, _, _, _)
+    expect sentence.contains(". Either way, it ") == (sums_up and routes == 2)
+    expect sentence.contains(". In each case, it ") == (sums_up and routes == 3)
+  }
+}
