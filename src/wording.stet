@@ -66,7 +66,8 @@ fn explain(puzzle: Puzzle, step: Step) -> Text {
       var facts = List<Text>()
       if not crosses.is_empty() { facts.push("crosses {listed(crosses.names(), "and")}") }
       if not avoids.is_empty() { facts.push("misses {listed(avoids.names(), "and")}") }
-      "The {ordinal(turn)} breath goes {choices(routes)}. Either way, it {facts.join(", and ")}."
+      whichever = if routes.size == 2 { "Either way" } else { "In each case" }
+      "The {ordinal(turn)} breath goes {choices(routes)}. {whichever}, it {facts.join(", and ")}."
     }
     :clash(turn, route, other, routes) => "The {ordinal(other)} breath goes {choices(routes)}. The ice allows none of that if the {ordinal(turn)} goes {describe(route.breath)}, so strike that route."
   }
