@@ -73,8 +73,8 @@ they don't cover the worked example, which is made by hand. All of that is teste
 
 - Composing comes to an end, a horn starts with no holes, and no two breaths are alike.
 - A number keeps its puzzle. The compiler ensures that composing reads no clock, file or fresh
-  random number, and test/printed.txt pins 52 puzzles, in every grade and mold.
-- The paper shows the puzzle that was checked. For those 52 and the example, tests read the SVG back
+  random number, and test/printed.txt pins 53 puzzles, in every grade and mold.
+- The paper shows the puzzle that was checked. For those 53 and the example, tests read the SVG back
   by where its marks are: walls, thicknesses, letters, arrows, notes, exact routes and washes. They
   don't render it, so they don't see the curves of the cup and bell, or the watercolor filter.
 - On the same sheets, each number is uncovered and stands out in gray. No lettering is under

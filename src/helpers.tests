@@ -1,4 +1,4 @@
-import /test/printed { all_printed }
+import /test/printed { Printed, all_printed }
 import ./composer { Composition }
 import ./horn { Horn, chamber_name, max_chambers }
 import ./routes { routes_of_length }
@@ -50,8 +50,9 @@ pub fn puzzle_of(drawing: Str, thickness: [Size], notes: [Size]) -> Puzzle {
 }
 
 // Runs the test once for each puzzle in test/printed.txt, without taking the time to compose it.
-pub fn each_piece() -> Composition {
-  card = each(all_printed())
+pub fn each_piece() -> Composition { piece_of(each(all_printed())) }
+
+pub fn piece_of(card: Printed) -> Composition {
   attempt = solve(card.puzzle, card.grade)
   Composition {
     grade: card.grade,

@@ -27,6 +27,11 @@ pub data Shape {
   is_dotted: Bool,
 }
 
+// The height of its lowest ink.
+pub fn Shape.bottom(self) -> F64 {
+  (@points.max_by(point => point.y) else panic("a shape has points")).y + @width / 2.0
+}
+
 // A point is inside if a line from it to the right crosses the outline an odd number of times.
 pub fn Shape.encloses(self, point: Point) -> Bool {
   var is_inside = false

@@ -1,10 +1,11 @@
 import colors { Color }
+import /test/printed { printed }
 import ./composer { compose }
 import ./horn_art { ice_tint, route_tint }
-import ./helpers { comb, each_piece, puzzle_of, solo, stub }
+import ./helpers { comb, each_piece, piece_of, puzzle_of, solo, stub }
 import ./paper { Paper, Shape, is_at }
 import ./pen { Lettering }
-import ./reading { DrawnHorn, passages_of, read_staff, runs_along }
+import ./reading { DrawnHorn, DrawnNote, passages_of, read_staff, runs_along }
 
 fn gray(color: Color) -> F64 {
   light = [color.red(), color.green(), color.blue()].map(c => colors.srgb_to_linear(F64(c) / 255.0))
@@ -329,4 +330,37 @@ test "the four palettes take turns, by the puzzle's number" {
   })
 
   expect Set.of(palettes[..4]).size == 4 and palettes[4] == palettes[0]
+}
+
+// A dab is the paint that's around a note's head.
+fn is_dab(shape: Shape, notes: [DrawnNote]) -> Bool {
+  shape.opacity < 1.0 and notes.any(note => shape.encloses(note.head))
+}
+
+// The clear paper that's asked for, in millimeters, above the top of each note's number.
+fn expect_numbers_clear_of_notes(sheet: Paper, staff: Frame) {
+  paper = sheet.within(staff)
+  notes = read_staff(paper)
+  numbers = paper.labels.filter(label => label.words.to_int() is not none)
+  dabs = sheet.shapes.filter(shape => is_dab(shape, notes))
+  expect numbers.size == notes.size
+  for number in numbers {
+    for head in paper.ovals {
+      expect number.extent.top - (head.center.y + head.across) >= 3.0
+    }
+
+    for mark in paper.shapes + dabs { expect number.extent.top - mark.bottom() >= 1.0 }
+  }
+}
+
+test "the 13 of hard 7 is clear of its note's head on the puzzle" {
+  expect_numbers_clear_of_notes(Paper(puzzle_sheet_of(piece_of(printed(:hard, 7)))), staff_frame)
+}
+
+test "the 13 of hard 7 is clear of its note's dab on the answer" {
+  sheet = Paper(answer_sheet_of(piece_of(printed(:hard, 7))))
+  [number] = sheet.labels.filter(label => label.words == "13") else panic("not one")
+  dabs = sheet.shapes.filter(shape => is_dab(shape, read_staff(sheet.within(staff_frame))[..1]))
+  expect not dabs.is_empty()
+  for dab in dabs { expect number.extent.top - dab.bottom() >= 1.0 }
 }

@@ -375,6 +375,14 @@ hard 6, Ox horn, 12 9 10 8 5 6 3
     5     2 1 1 )
      4 4 3 1
 
+hard 7, Trumpet, 13 11 7 8 6 4 1
+        1   1 1 )
+     1 2 1 1   )
+> 7 6 1 1     2 )
+     4     1 2 )
+    4   3 2 2   )
+     3 3   1
+
 hard 9223372036854775807, Trumpet, 10 9 8 6 7 5 2
       2 2 2   2 )
        3   2 2 )
