@@ -364,3 +364,14 @@ test "the 13 of hard 7 is clear of its note's dab on the answer" {
   expect not dabs.is_empty()
   for dab in dabs { expect number.extent.top - dab.bottom() >= 1.0 }
 }
+
+// A dab's shape goes by its color, so seven notes in each palette try every dab at every pitch.
+test "every note, with any dab, leaves clear paper above its number" {
+  notes: List<Size> = List.filled(7, each(1..=13))
+  solo = painted_solo(notes, watercolor.pigments(each(0..4), 7), staff_frame)
+  expect_numbers_clear_of_notes(Paper(solo.xml()), staff_frame)
+}
+
+test "so do the notes of the example" {
+  expect_numbers_clear_of_notes(Paper(example_sheet()), Frame { ..staff_frame, top: 88.0 })
+}
