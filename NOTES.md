@@ -27,6 +27,7 @@
 - A horn starts with no holes, and has at most 24 chambers, lettered without I and O.
 - No two breaths of a solo cross the same chambers in the same order.
 - A step sums up two routes with "Either way,", and three with "In each case,".
+- There's clear paper between every note, with its dab of paint, and its number.
 - A puzzle's number picks its mold and its palette in rotation.
 - Changing the composer, the molds or the solver changes which puzzle a number gives, and so breaks
   rule 7 for sheets that are already printed.

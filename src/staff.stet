@@ -5,6 +5,10 @@ import ./wording { ordinal }
 
 const space = 2.3  // between two lines of the staff
 
+// From the middle line down to the two rows of words. The numbers have to clear a dab on middle C.
+const number_drop = 15.0
+const ordinal_drop = 20.0
+
 // The steps of the scale from the staff's middle line, B, down to the note. One chamber is high A.
 pub fn steps_below_middle(note: Size) -> Int { note - 7 }
 
@@ -34,15 +38,15 @@ pub fn draw_solo(notes: [Size], frame: Frame) -> Html {
     stroke(lines + bar(left, middle) + bar(right - 1.4, middle), soft_ink, 0.2),
     stroke(bar(right - 0.3, middle), ink, 0.7),
     "<g transform='translate({Point(left + 7.0, middle + space).text()}) scale({mm(space)})'>{stroke(clef, ink, 0.22)}</g>\n",
-    write("chambers", Point(left, middle + 12.0), :label, 2.9, :start),
-    write("breath", Point(left, middle + 17.2), :label, 2.9, :start),
+    write("chambers", Point(left, middle + number_drop), :label, 2.9, :start),
+    write("breath", Point(left, middle + ordinal_drop), :label, 2.9, :start),
   ]
 
   for turn, note in notes {
     head = note_place(notes, turn, frame)
     parts.push(draw_note(head, steps_below_middle(note), middle, is_last: turn == notes.size - 1))
-    parts.push(write("{note}", Point(head.x, middle + 12.0), :number, 5.6))
-    parts.push(write(ordinal(turn), Point(head.x, middle + 17.2), :label, 3.2))
+    parts.push(write("{note}", Point(head.x, middle + number_drop), :number, 5.6))
+    parts.push(write(ordinal(turn), Point(head.x, middle + ordinal_drop), :label, 3.2))
   }
 
   Html.join(parts)

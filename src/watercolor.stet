@@ -57,7 +57,7 @@ pub fn paint(place: Placement, breaths: [Breath], pigments: [Color], seed: Int) 
 // A touch of a breath's color, to go behind its note.
 pub fn dab(at: Point, pigment: Color) -> Html {
   var rng = random.new(pigment.rgba)
-  coats = [4.4, 3.2].map(radius => coat(blot(at, radius, edit rng), 0.25))
+  coats = [3.6, 2.7].map(radius => coat(blot(at, radius, edit rng), 0.25))
   "<g fill='{pigment}' stroke='{pigment}'>\n{coats}</g>\n"
 }
 
