@@ -27,7 +27,11 @@ pub data Shape {
   is_dotted: Bool,
 }
 
-// The height of its lowest ink.
+// The heights of its highest ink and its lowest.
+pub fn Shape.top(self) -> F64 {
+  (@points.min_by(point => point.y) else panic("a shape has points")).y - @width / 2.0
+}
+
 pub fn Shape.bottom(self) -> F64 {
   (@points.max_by(point => point.y) else panic("a shape has points")).y + @width / 2.0
 }

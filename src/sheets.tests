@@ -375,3 +375,32 @@ test "every note, with any dab, leaves clear paper above its number" {
 test "so do the notes of the example" {
   expect_numbers_clear_of_notes(Paper(example_sheet()), Frame { ..staff_frame, top: 88.0 })
 }
+
+// All of a sheet's paint but the dabs has to be between these heights, even once it has bled.
+fn expect_painting_between(svg: Str, staff: Frame, top: F64, bottom: F64) {
+  sheet = Paper(svg)
+  notes = read_staff(sheet.within(staff))
+  paint = sheet.shapes.filter(shape => shape.opacity < 1.0 and not is_dab(shape, notes))
+  expect not paint.is_empty()
+  expect paint.map(coat => coat.top() - bleed_in(svg)).filter(y => y < top) == []
+  expect paint.map(coat => coat.bottom() + bleed_in(svg)).filter(y => y > bottom) == []
+}
+
+// A displacement map moves paint by up to half of its scale, in each direction.
+fn bleed_in(svg: Str) -> F64 {
+  (_, some(rest)) = svg.cut_text(` scale="`) else panic("no displacement map")
+  (rest.cut('"').0.to_float() else panic("not a number")) / 2.0
+}
+
+// The heading's rule is 24 mm down. The staff's frame starts above its clef and its highest note.
+fn expect_painting_in_place(piece: Composition) {
+  expect_painting_between(answer_sheet_of(piece), staff_frame, 24.5, staff_frame.top)
+}
+
+test "no splash lands on the staff of hard 7" {
+  expect_painting_in_place(piece_of(printed(:hard, 7)))
+}
+
+test "no splash crosses the heading's rule on hard 2" {
+  expect_painting_in_place(piece_of(printed(:hard, 2)))
+}
