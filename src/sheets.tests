@@ -404,3 +404,14 @@ test "no splash lands on the staff of hard 7" {
 test "no splash crosses the heading's rule on hard 2" {
   expect_painting_in_place(piece_of(printed(:hard, 2)))
 }
+
+// The number moves the brush, so each one gives another painting.
+test "all of a painting is between the heading's rule and the staff" {
+  piece = each_piece()
+  expect_painting_in_place(Composition { ..piece, number: each(piece.number, 100, 101, 102) })
+}
+
+// The story's line of words ends 33.1 mm down.
+test "the example's painting is between its story and its staff" {
+  expect_painting_between(example_sheet(), Frame { ..staff_frame, top: 88.0 }, 33.5, 88.0)
+}
