@@ -28,6 +28,8 @@
 - No two breaths of a solo cross the same chambers in the same order.
 - A step sums up two routes with "Either way,", and three with "In each case,".
 - There's clear paper between every note, with its dab of paint, and its number.
+- An answer's painting, with its splashes, stays between the heading's rule and the staff.
+- Sheets are A4, and there's no layout for US Letter.
 - A puzzle's number picks its mold and its palette in rotation.
 - Changing the composer, the molds or the solver changes which puzzle a number gives, and so breaks
   rule 7 for sheets that are already printed.

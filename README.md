@@ -80,6 +80,8 @@ they don't cover the worked example, which is made by hand. All of that is teste
 - On the same sheets, each number is uncovered and stands out in gray. No lettering is under
   7 points on A4, which is also checked as it's drawn.
 - Every note, with any dab of paint, is at least 1 mm clear of its number.
+- The painting stays between the heading's rule and the staff, allowing for how far the filter can
+  move it.
 - No line of words runs into another or off the page. Sheets use your machine's fonts, and the tests
   go by the widths of DejaVu, which is a wide one.
 - The example's advice names each kind of step, under its grade.

@@ -148,7 +148,7 @@ fn painting(horn: Horn, answer: [Breath], seed: Int, frame: Frame) -> Html {
   Html.join([
     place.draw_body(pen.paper, faint_wall),
     place.draw_walls(faint_wall, 0.5),
-    watercolor.paint(place, answer, watercolor.pigments(seed, answer.size), seed),
+    watercolor.paint(place, frame, answer, watercolor.pigments(seed, answer.size), seed),
     "<g stroke='{pen.paper}' stroke-width='0.7' paint-order='stroke'>\n{place.draw_letters()}</g>\n",
   ])
 }

@@ -4,7 +4,7 @@ import colors { Color }
 import markup
 import random
 import ./horn_art { Placement }
-import ./pen { Point, mm, polygon }
+import ./pen { Frame, Point, mm, polygon }
 import ./rules { Breath }
 
 // Each runs from a deep color for the lowest note to a bright one for the last squeak.
@@ -38,12 +38,22 @@ const wet_paper: Html = """
 
   """
 
-pub fn paint(place: Placement, breaths: [Breath], pigments: [Color], seed: Int) -> Html {
+// How far a wash may swell above or below its frame. The filter lets it bleed 1.3 mm more.
+const overhang = 1.5
+
+// `frame` is the one that the horn was placed in.
+pub fn paint(
+  place: Placement,
+  frame: Frame,
+  breaths: [Breath],
+  pigments: [Color],
+  seed: Int,
+) -> Html {
   var rng = random.new(seed), washes: List<Html> = [wet_paper]
   for turn, breath in breaths {
     // Breaths lie side by side where they share a chamber, so that their colors don't turn to mud.
     lane = (F64(turn) + 0.5) / F64(breaths.size) - 0.5
-    shapes = wash(place, breath, lane, edit rng)
+    shapes = wash(place, frame, breath, lane, edit rng)
     washes.push("""
       <g class="wash" filter="url(#wet)" style="mix-blend-mode:multiply" fill="{pigments[turn]}" stroke="{pigments[turn]}">
       {shapes}</g>
@@ -62,7 +72,13 @@ pub fn dab(at: Point, pigment: Color) -> Html {
 }
 
 // A few coats along the route, a bloom where the breath got out, and some spatter beyond that.
-fn wash(place: Placement, breath: Breath, lane: F64, edit rng: random.Rng) -> List<Html> {
+fn wash(
+  place: Placement,
+  frame: Frame,
+  breath: Breath,
+  lane: F64,
+  edit rng: random.Rng,
+) -> List<Html> {
   r = place.radius
   stops = place.course(breath).map(stop => stop.moved(0.0, lane * 0.9 * r))
   end = stops[stops.size - 1]
@@ -72,23 +88,37 @@ fn wash(place: Placement, breath: Breath, lane: F64, edit rng: random.Rng) -> Li
   var shapes = List<Html>()
   for (width, opacity) in [(0.62, 0.1), (0.42, 0.2), (0.22, 0.18)] {
     line = smooth(smooth(smooth(jitter(stops, 0.16 * r, edit rng))))
-    shapes.push(coat(ribbon(line, width * r, edit rng), opacity))
+    shapes.push(coat(held_in(frame, ribbon(line, width * r, edit rng)), opacity))
   }
 
   // The coats cut corners, so this makes sure that every chamber on the route gets some color.
-  for stop in stops[2..stops.size - 1] { shapes.push(coat(blot(stop, 0.62 * r, edit rng), 0.06)) }
+  for stop in stops[2..stops.size - 1] {
+    shapes.push(coat(held_in(frame, blot(stop, 0.62 * r, edit rng)), 0.06))
+  }
 
   for size in [1.0, 0.7, 0.4] {
     center = if is_by_bell { end.moved((1.3 - size) * -0.6 * r + 0.9 * r, 0.0) } else { end }
-    shapes.push(coat(blot(center, size * r * if is_by_bell { 1.15 } else { 0.9 }, edit rng), 0.15))
+    bloom = blot(center, size * r * if is_by_bell { 1.15 } else { 0.9 }, edit rng)
+    shapes.push(coat(held_in(frame, bloom), 0.15))
   }
 
   for _ in 0..7 {
     drop = end.polar(heading + 70.0 * wobble(edit rng), r * (1.0 + 0.7 * rng.float()))
-    shapes.push(coat(blot(drop, r * (0.03 + 0.09 * rng.float()), edit rng), 0.45))
+    splash = blot(drop, r * (0.03 + 0.09 * rng.float()), edit rng)
+
+    // One that flies too far is left out, since holding it in would flatten it to a line.
+    if splash.all(point => frame.top <= point.y <= frame.top + frame.height) {
+      shapes.push(coat(splash, 0.45))
+    }
   }
 
   shapes
+}
+
+// Stops an outline short of whatever is printed above and below the frame.
+fn held_in(frame: Frame, outline: [Point]) -> List<Point> {
+  (top, bottom) = (frame.top - overhang, frame.top + frame.height + overhang)
+  outline.map(point => Point(point.x, point.y.clamp(top, bottom)))
 }
 
 // Pigment gathers at the edge of a coat as it dries.
