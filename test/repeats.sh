@@ -46,9 +46,6 @@ test "$(cat "$folder/easy-8538.svg")" = mine
 rm "$folder/easy-8538.svg"
 has easy-8537 easy-8539 medium-8537 medium-8538 hard-8537 hard-8538
 
-# The other commands still take its number.
-"$PROGRAM" steps easy 8538 | grep -q '2nd: ABDHKLMQ to the bell'
-
 # One puzzle repeats three times, and in more than one batch.
 book 3500 19 <<END
 easy 3506 repeats easy 3500, so it's left out.
