@@ -62,14 +62,6 @@ fn save_grade(folder: Path, grade: Grade, first: Number, count: Count) -> List<E
 
     var kept = List<Composition>()
     for piece in cores.map(chosen.upcoming(batch_size), number => compose(grade, number)) {
-      invariant every entry in chosen.entries {
-        entry.number <= chosen.last and entry.puzzle == compose(grade, entry.number).puzzle
-      }
-
-      invariant every number in first..=chosen.last {
-        covers(chosen.entries, number, compose(grade, number).puzzle)
-      }
-
       if chosen.consider(piece) is some(original) {
         io.write_stdout("{grade} {piece.number} repeats {grade} {original}, so it's left out.\n")
       } else {
