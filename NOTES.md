@@ -1,5 +1,10 @@
 # Notes
 
+## Open questions
+- Does "the sheet itself forbids" cover a route to a hole that can't have worn through yet, such as
+  any hole for the 1st breath? None of the three reasons says that, so for now it doesn't: settling
+  such a route "is wrong", and striking it is right.
+
 ## Rules that must always hold
 1. The answer obeys the rules on the sheet, and its final note uses up the last ice.
 2. My puzzle has exactly one solution, down to the order of the chambers and the way out.
@@ -11,6 +16,10 @@
    That holds in a book or alone.
 8. A finished book has as many puzzles of each grade as I asked for, and no two are the same.
 9. A number is left out of a book only if that book already has its puzzle.
+10. A mistaken line never earns a step or `Solved.`, and a right one is never blamed.
+11. Every hinted step follows from the sheet and my marks, adds a mark that I didn't have, and is no
+    harder than the puzzle's grade.
+12. From any marks with no mistake, adding each hint's marks always brings me to `Solved.`
 
 ## Other rules
 - The hole that a breath escapes by doesn't count in its note. Nor do the mouthpiece and the bell.
@@ -27,6 +36,21 @@
 - A horn starts with no holes, and has at most 24 chambers, lettered without I and O.
 - No two breaths of a solo cross the same chambers in the same order.
 - A step sums up two routes with "Either way,", and three with "In each case,".
+- A hard step names a chamber for each route that it lists: the first, alphabetically, that this
+  route and the struck one would melt too much or too little whatever the rest do, or that the later
+  would cross after the earlier escaped by it. They're named once each, alphabetically.
+- A hint is the step that `steps` would take from my marks, so from nothing the hints go through
+  `steps` in order. When none is left, it's "One route is left" for my latest unsettled breath.
+- Only a settled route settles a breath, and then no step lists another order or way out for it.
+  That later breaths miss its hole still takes a step.
+- Under a hint, one route left gives a settled route, and a hard step a struck one. Other steps give
+  a line for each breath and kind, earliest first, `crosses` before `misses`, with only the letters
+  that are new to me, alphabetically.
+- A route that the sheet forbids is a mistake even if I strike it. Its length is checked first, and
+  then each move, way out included, where coming back goes before not touching.
+- A false `crosses` or `misses` is blamed for its first wrong letter, in my order.
+- A mark's letters are one word, which may repeat a letter. Tabs count as spaces, spaces around the
+  colon are optional, and a breath has to be spelled properly, so `2th` is refused.
 - There's clear paper between every note, with its dab of paint, and its number.
 - An answer's painting, with its splashes, stays between the heading's rule and the staff.
 - Sheets are A4, and there's no layout for US Letter.
