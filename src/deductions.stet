@@ -19,7 +19,7 @@ pub fn is_allowed(step: Step, limit: Grade) -> Bool {
   match step {
     :too_far(_, _) | :needs_all(_, _) | :used_up(_, _) | :only_route(_, _) => true
     :squeak(_, _, _) | :fork(_, _, _, _) => limit is not :easy
-    :clash(_, _, _, _) => limit is :hard
+    :clash(_, _, _, _, _) => limit is :hard
   }
 }
 
@@ -55,13 +55,16 @@ pub spec fn follows(puzzle: Puzzle, earlier: [Step], step: Step) -> Bool {
           }
         }
       }
-    :clash(turn, route, other, rivals) => is_turn(puzzle, turn)
+    :clash(turn, route, other, rivals, places) => is_turn(puzzle, turn)
       and turn != other
       and has_at_most(puzzle, earlier, turn, 4)
       and rivals.size <= 4
       and lists_all(puzzle, earlier, other, rivals)
       and every rival in rivals {
-        conflict(puzzle, earlier, turn, route.breath, other, rival.breath)
+        any chamber in 0..size {
+          names(places, chamber)
+            and conflict(puzzle, earlier, turn, route.breath, other, rival.breath, chamber)
+        }
       }
   }
 }
@@ -80,7 +83,7 @@ pub fn says_crosses(step: Step, turn: Int, chamber: Int) -> Bool {
     :needs_all(its_chamber, turns) => its_chamber == chamber and turns.has(turn)
     :only_route(its_turn, route) => its_turn == turn and route.breath.chambers.has(chamber)
     :fork(its_turn, _, crosses, _) => its_turn == turn and names(crosses, chamber)
-    :too_far(_, _) | :used_up(_, _) | :squeak(_, _, _) | :clash(_, _, _, _) => false
+    :too_far(_, _) | :used_up(_, _) | :squeak(_, _, _) | :clash(_, _, _, _, _) => false
   }
 }
 
@@ -91,12 +94,12 @@ pub fn says_misses(step: Step, turn: Int, chamber: Int) -> Bool {
     :only_route(its_turn, route) => its_turn == turn and not route.breath.chambers.has(chamber)
     :squeak(its_turn, _, hole) => its_turn <= turn and names(hole, chamber)
     :fork(its_turn, _, _, avoids) => its_turn == turn and names(avoids, chamber)
-    :needs_all(_, _) | :clash(_, _, _, _) => false
+    :needs_all(_, _) | :clash(_, _, _, _, _) => false
   }
 }
 
 pub fn strikes(step: Step, turn: Int, breath: Breath) -> Bool {
-  step is :clash(its_turn, route, _, _) and its_turn == turn and route.breath == breath
+  step is :clash(its_turn, route, _, _, _) and its_turn == turn and route.breath == breath
 }
 
 pub fn must_cross(earlier: [Step], turn: Int, chamber: Int) -> Bool {
@@ -202,8 +205,8 @@ pub spec fn is_beside(puzzle: Puzzle, earlier: [Step], turn: Int, end: End, cham
   }
 }
 
-// The later of two breaths would cross the hole that the other escaped by, or the two would melt
-// some chamber too much or too little, whatever the rest do.
+// The later of two breaths would cross this chamber after the other escaped by it, or the two would
+// melt it too much or too little, whatever the rest do.
 pub spec fn conflict(
   puzzle: Puzzle,
   earlier: [Step],
@@ -211,12 +214,12 @@ pub spec fn conflict(
   breath: Breath,
   other: Int,
   rival: Breath,
+  chamber: Int,
 ) -> Bool {
+  layers = puzzle.thickness.get(chamber) else return false
   (first, second) = if turn < other { (breath, rival) } else { (rival, breath) }
-  (first.exit is :hole(hole) and second.chambers.has(hole))
-    or any chamber, layers in puzzle.thickness {
-      rest = layers - Int(breath.chambers.has(chamber)) - Int(rival.chambers.has(chamber))
-      rest < fewest_crossings(earlier, chamber, puzzle.notes.size, [turn, other])
-        or rest > most_crossings(earlier, chamber, puzzle.notes.size, [turn, other])
-    }
+  rest = layers - Int(breath.chambers.has(chamber)) - Int(rival.chambers.has(chamber))
+  (first.exit is :hole(hole) and hole == chamber and second.chambers.has(chamber))
+    or rest < fewest_crossings(earlier, chamber, puzzle.notes.size, [turn, other])
+    or rest > most_crossings(earlier, chamber, puzzle.notes.size, [turn, other])
 }

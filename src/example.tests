@@ -28,7 +28,7 @@ fn description_of(step: Step) -> Str {
     :only_route(_, _) => "one route left"
     :squeak(_, _, _) => "when its hole was made"
     :fork(_, _, _, _) => "two or three routes agree"
-    :clash(_, _, _, _) => "two breaths side by side"
+    :clash(_, _, _, _, _) => "two breaths side by side"
   }
 }
 

@@ -61,13 +61,14 @@ pub fn is_sound(puzzle: Puzzle, earlier: [Step], step: Step) -> Bool {
           )
         )
       })
-    :clash(turn, route, other, rivals) => is_turn(puzzle, turn)
+    :clash(turn, route, other, rivals, places) => is_turn(puzzle, turn)
       and turn != other
       and routes_left(puzzle, earlier, turn).size <= most_routes
       and is_full_list(puzzle, earlier, other, rivals, most_routes)
-      and rivals.all(
-        rival => cannot_both_be(puzzle, earlier, turn, route.breath, other, rival.breath)
-      )
+      and rivals.all(rival => chambers.any(chamber => {
+        names(places, chamber)
+          and cannot_both_be(puzzle, earlier, turn, route.breath, other, rival.breath, chamber)
+      }))
   }
 }
 
@@ -226,18 +227,15 @@ fn cannot_both_be(
   breath: Breath,
   other: Int,
   rival: Breath,
+  chamber: Int,
 ) -> Bool {
-  claim result == conflict(puzzle, earlier, turn, breath, other, rival)
+  claim result == conflict(puzzle, earlier, turn, breath, other, rival, chamber)
 
   (first, second) = if turn < other { (breath, rival) } else { (rival, breath) }
-  if first.exit is :hole(hole) and second.chambers.has(hole) { return true }
-  for chamber, layers in puzzle.thickness {
-    rest = count_crossings(earlier, chamber, puzzle.notes.size, [turn, other])
-    own = Int(breath.chambers.has(chamber)) + Int(rival.chambers.has(chamber))
-    if not rest.fewest <= layers - own <= rest.most { return true }
-  }
-
-  false
+  rest = count_crossings(earlier, chamber, puzzle.notes.size, [turn, other])
+  own = Int(breath.chambers.has(chamber)) + Int(rival.chambers.has(chamber))
+  if not rest.fewest <= puzzle.thickness[chamber] - own <= rest.most { return true }
+  first.exit == :hole(chamber) and second.chambers.has(chamber)
 }
 
 pub fn numbers_below(count: Size) -> List<Int> {

@@ -19,7 +19,7 @@ fn shortened(step: Step) -> Step? {
   match step {
     :squeak(turn, routes, hole) => :squeak(turn, routes[1..], hole)
     :fork(turn, routes, crosses, avoids) => :fork(turn, routes[1..], crosses, avoids)
-    :clash(turn, route, other, rivals) => :clash(turn, route, other, rivals[1..])
+    :clash(turn, route, other, rivals, places) => :clash(turn, route, other, rivals[1..], places)
     else => none
   }
 }
@@ -29,6 +29,26 @@ test "refuses a squeak, a fork or a clash that leaves out a route" {
   for at, step in piece.steps {
     short = shortened(step) else continue
     expect not is_sound(piece.puzzle, piece.steps[..at], short)
+  }
+}
+
+test "refuses a clash that names the wrong place" {
+  piece = each_piece()
+  for at, step in piece.steps {
+    :clash(turn, route, other, rivals, _) = step else continue
+
+    // Where all the routes agree with the answer, the ice has nothing against them.
+    harmless = Chambers.matching(piece.puzzle.horn.size(), chamber => {
+      route.crosses.has(chamber)
+        and piece.answer.all(breath => breath.chambers.has(chamber))
+        and rivals.all(rival => rival.crosses.has(chamber))
+    })
+
+    expect not is_sound(
+      piece.puzzle,
+      piece.steps[..at],
+      :clash(turn, route, other, rivals, harmless),
+    )
   }
 }
 
@@ -49,7 +69,7 @@ test "refuses a lucky guess of any kind" {
     :squeak(1, routes("ABC-D ABD-bell"), d),
     :fork(1, routes("ABC-D ABD-bell"), c, none_of),
     :fork(1, routes("ABC-D ABD-bell"), none_of, d),
-    :clash(0, routes("ABDC-B")[0], 2, routes("A-B")),
+    :clash(0, routes("ABDC-B")[0], 2, routes("A-B"), Chambers.of([0, 1, 2, 3])),
   )
   expect not is_sound(puzzle, [], guess)
 }

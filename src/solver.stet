@@ -22,14 +22,15 @@ pub type Step =
   | squeak(turn: Int, routes: List<Route>, hole: Chambers)
   // Whichever of its few routes the breath took, it crossed these chambers and missed those.
   | fork(turn: Int, routes: List<Route>, crosses: Chambers, avoids: Chambers)
-  // This route can't be played along with any of another breath's few routes.
-  | clash(turn: Int, route: Route, other: Int, other_routes: List<Route>)
+  // This route can't be played along with any of another breath's few routes, because of the ice
+  // at these places.
+  | clash(turn: Int, route: Route, other: Int, other_routes: List<Route>, places: Chambers)
 
 pub fn Step.grade(self) -> Grade {
   match self {
     :too_far(_, _) | :needs_all(_, _) | :used_up(_, _) | :only_route(_, _) => :easy
     :squeak(_, _, _) | :fork(_, _, _, _) => :medium
-    :clash(_, _, _, _) => :hard
+    :clash(_, _, _, _, _) => :hard
   }
 }
 
@@ -84,7 +85,7 @@ fn apply(edit notebook: Notebook, atlas: Atlas, step: Step) {
       notebook.mark(later, crosses: nothing, avoids: hole)
     }
     :fork(turn, _, crosses, avoids) => notebook.mark(turn, crosses, avoids)
-    :clash(turn, route, _, _) => notebook.breaths[turn].struck.push(route)
+    :clash(turn, route, _, _, _) => notebook.breaths[turn].struck.push(route)
   }
 }
 
@@ -170,9 +171,8 @@ fn clash(notebook: Notebook) -> Step? {
       if other == turn or not 1 <= rivals.size <= max_clash_routes { continue }
 
       for route in marks.routes {
-        if rivals.all(rival => are_at_odds(notebook, (turn, route), (other, rival))) {
-          return :clash(turn, route, other, rivals)
-        }
+        places = places_at_odds(notebook, turn, route, other) else continue
+        return :clash(turn, route, other, rivals, places)
       }
     }
   }
@@ -180,13 +180,24 @@ fn clash(notebook: Notebook) -> Step? {
   none
 }
 
-// Whether the later of two breaths would cross the hole that the earlier escaped by, or the two
-// would melt some chamber too much or too little, whatever the rest do.
-fn are_at_odds(notebook: Notebook, a: (Int, Route), b: (Int, Route)) -> Bool {
-  (earlier, later) = if a.0 < b.0 { (a.1, b.1) } else { (b.1, a.1) }
-  if later.crosses.meets(earlier.hole) { return true }
+// Where this route is at odds with each of the other breath's, or none if one of them goes with it.
+fn places_at_odds(notebook: Notebook, turn: Int, route: Route, other: Int) -> Chambers? {
+  var places = Chambers.empty()
+  for rival in notebook.breaths[other].routes {
+    place = try first_at_odds(notebook, (turn, route), (other, rival))
+    places = places.plus(Chambers.one(place))
+  }
 
+  places
+}
+
+// The first chamber that the later of two breaths would cross after the earlier escaped by it, or
+// that the two would melt too much or too little, whatever the rest do.
+fn first_at_odds(notebook: Notebook, a: (Int, Route), b: (Int, Route)) -> Int? {
+  (earlier, later) = if a.0 < b.0 { (a.1, b.1) } else { (b.1, a.1) }
   for chamber, layers in notebook.thickness {
+    if earlier.hole.has(chamber) and later.crosses.has(chamber) { return chamber }
+
     var least = Int(earlier.crosses.has(chamber)) + Int(later.crosses.has(chamber)), most = least
     for turn, marks in notebook.breaths {
       if turn == a.0 or turn == b.0 { continue }
@@ -194,8 +205,8 @@ fn are_at_odds(notebook: Notebook, a: (Int, Route), b: (Int, Route)) -> Bool {
       most += Int(not marks.avoids.has(chamber))
     }
 
-    if not least <= layers <= most { return true }
+    if not least <= layers <= most { return chamber }
   }
 
-  false
+  none
 }

@@ -1,7 +1,7 @@
 import random
 import ./grading { needs_its_grade }
 import ./helpers { breaths_in_solutions, comb, looped, played_backward, puzzle_of, solo, stub }
-import ./referee { is_sound, needs_no_guess }
+import ./referee { count_crossings, is_sound, needs_no_guess }
 
 fn attempt(puzzle: Puzzle) -> Attempt { solve(puzzle, :hard) }
 
@@ -29,8 +29,31 @@ fn Step.is_true_of(self, at: Int, breath: Breath) -> Bool {
       at != turn or (breath.exit is :hole(exit) and hole == Chambers.one(exit))
     :fork(turn, _, crosses, avoids) =>
       at != turn or (crossed.has_all(crosses) and not crossed.meets(avoids))
-    :clash(turn, route, _, _) => at != turn or breath != route.breath
+    :clash(turn, route, _, _, _) => at != turn or breath != route.breath
   }
+}
+
+// Every chamber that has something against these two breaths, alphabetically.
+fn objections(puzzle: Puzzle, earlier: [Step], pair: [(Int, Breath)]) -> List<Int> {
+  [(_, first), (_, second)] = pair.sorted_by(((turn, _)) => turn) else panic("not a pair")
+  var found = List<Int>()
+  for chamber, layers in puzzle.thickness {
+    rest = count_crossings(earlier, chamber, puzzle.notes.size, pair.map(((turn, _)) => turn))
+    melted = pair.count(((_, breath)) => breath.chambers.has(chamber))
+    is_gone = first.exit == :hole(chamber) and second.chambers.has(chamber)
+    if melted + rest.fewest > layers or melted + rest.most < layers or is_gone {
+      found.push(chamber)
+    }
+  }
+
+  found
+}
+
+fn names_first_objections(puzzle: Puzzle, earlier: [Step], step: Step) -> Bool {
+  :clash(turn, route, other, rivals, places) = step else return true
+  places == Chambers.of(rivals.map(rival => {
+    objections(puzzle, earlier, [(turn, route.breath), (other, rival.breath)])[0]
+  }))
 }
 
 // Returns the steps, having checked each against all the solutions that the slow model finds, and
@@ -45,7 +68,11 @@ fn checked_steps(drawing: Str, picks: [(u8, u16)]) -> List<Step> {
     expect breaths.all(breath => result.steps.all(step => step.is_true_of(turn, breath)))
   }
 
-  for at, step in result.steps { expect is_sound(puzzle, result.steps[..at], step) }
+  for at, step in result.steps {
+    expect is_sound(puzzle, result.steps[..at], step)
+    expect names_first_objections(puzzle, result.steps[..at], step)
+  }
+
   expect needs_its_grade(puzzle, result.steps, result.grade())
   expect needs_no_guess(puzzle, result.steps, result.grade()) == (result.answer is not none)
   if result.answer is some(answer) { expect used == answer.map(breath => Set.of([breath])) }
@@ -73,7 +100,7 @@ test "the same, on enough climbing tunes to try the harder steps often" {
 
   expect steps.count(step => step is :squeak(_, _, _)) >= 10
   expect steps.count(step => step is :fork(_, _, _, _)) >= 10
-  expect steps.count(step => step is :clash(_, _, _, _)) >= 10
+  expect steps.count(step => step is :clash(_, _, _, _, _)) >= 10
 }
 
 test "a squeak shows that later breaths missed its hole, but only if it had no other way out" {

@@ -75,7 +75,7 @@ proof fn step_is_true(puzzle: Puzzle, earlier: [Step], solution: [Breath], step:
     :squeak(turn, _, _) => {
       if solution[turn].exit is :hole(hole) { hole_is_worn(puzzle, solution, turn, hole) }
     }
-    :clash(turn, _, other, _) => never_conflict(puzzle, earlier, solution, turn, other)
+    :clash(turn, _, other, _, _) => never_conflict(puzzle, earlier, solution, turn, other)
     :only_route(_, _) | :fork(_, _, _, _) => {}  // The true route is among those that are listed.
   }
 }
@@ -156,7 +156,9 @@ proof fn never_conflict(
     is_turn(puzzle, turn),
     is_turn(puzzle, other),
     turn != other
-  claim not conflict(puzzle, earlier, turn, solution[turn], other, solution[other])
+  claim every chamber in 0..puzzle.horn.size() {
+    not conflict(puzzle, earlier, turn, solution[turn], other, solution[other], chamber)
+  }
 
   first = min(turn, other)
   if solution[first].exit is :hole(hole) { hole_is_worn(puzzle, solution, first, hole) }

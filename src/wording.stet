@@ -69,7 +69,7 @@ fn explain(puzzle: Puzzle, step: Step) -> Text {
       whichever = if routes.size == 2 { "Either way" } else { "In each case" }
       "The {ordinal(turn)} breath goes {choices(routes)}. {whichever}, it {facts.join(", and ")}."
     }
-    :clash(turn, route, other, routes) => "The {ordinal(other)} breath goes {choices(routes)}. The ice allows none of that if the {ordinal(turn)} goes {describe(route.breath)}, so strike that route."
+    :clash(turn, route, other, routes, places) => "The {ordinal(other)} breath goes {choices(routes)}. The ice at {listed(places.names(), "and")} allows none of that if the {ordinal(turn)} goes {describe(route.breath)}, so strike that route."
   }
 }
 

@@ -21,8 +21,8 @@ test "each kind of step has its sentence" {
     == "The 2nd breath goes ABC to hole D. So earlier breaths wore D through, and no later one crosses it."
   expect words(:fork(1, [route("ABD-bell"), route("ABD-C")], Chambers.of([1, 3]), Chambers.one(2)))
     == "The 2nd breath goes ABD to the bell or ABD to hole C. Either way, it crosses B and D, and misses C."
-  expect words(:clash(1, route("ABD-C"), 0, [route("ABCD-bell")]))
-    == "The 1st breath goes ABCD to the bell. The ice allows none of that if the 2nd goes ABD to hole C, so strike that route."
+  expect words(:clash(1, route("ABD-C"), 0, [route("ABCD-bell")], Chambers.one(2)))
+    == "The 1st breath goes ABCD to the bell. The ice at C allows none of that if the 2nd goes ABD to hole C, so strike that route."
 }
 
 test "a long list of chambers is put the other way around" {
@@ -67,7 +67,7 @@ test "a walkthrough leaves out no step, keeps their order, and marks the harder 
   for at, line in steps.lines() {
     mark = match piece.steps[at] {
       :squeak(_, _, _) | :fork(_, _, _, _) => "(medium) "
-      :clash(_, _, _, _) => "(hard) "
+      :clash(_, _, _, _, _) => "(hard) "
       else => ""
     }
 
@@ -135,8 +135,11 @@ test "a sentence names every breath, chamber and route of its step, and no other
         + route_names(routes)
         + letters_where(puzzle, at => crosses.has(at))
         + letters_where(puzzle, at => avoids.has(at))
-      :clash(turn, route, other, rivals) =>
-        turn_names([other]) + route_names(rivals) + turn_names([turn]) + route_names([route])
+      :clash(turn, route, other, rivals, places) => turn_names([other])
+        + route_names(rivals)
+        + letters_where(puzzle, at => places.has(at))
+        + turn_names([turn])
+        + route_names([route])
     }
   }
 }
@@ -151,6 +154,12 @@ test "step 17 of medium 7 lists three routes, and doesn't say \"Either way\"" {
   puzzle = printed(:medium, 7).puzzle
   expect explain(puzzle, solve(puzzle, :medium).steps[16])
     == "The 4th breath goes ABDGMN to hole K, ABEGMN to hole K or ABEJMN to hole K. In each case, it misses C, F, H, L and P."
+}
+
+test "step 28 of hard 7 names two places for its three routes" {
+  puzzle = printed(:hard, 7).puzzle
+  expect explain(puzzle, solve(puzzle, :hard).steps[27])
+    == "The 4th breath goes ABDHNQTW to the bell, ABGHNQTW to the bell or ABGLNQTW to the bell. The ice at D and G allows none of that if the 5th goes ABDGHK to hole N, so strike that route."
 }
 
 // This counts the routes as a reader does, by the ways out that the sentence names.
