@@ -1,8 +1,9 @@
-// Puts breaths and deductions into words.
+// Puts breaths, marks and deductions into words.
 import ./chambers { Chambers }
 import ./composer { Composition }
 import ./horn { chamber_name }
 import ./notebook { Route }
+import ./pencil { Mark }
 import ./rules { Breath, Puzzle }
 import ./solver { Step }
 
@@ -16,15 +17,27 @@ table ordinal_suffix(turn: Int) -> Str {
 
 pub fn ordinal(turn: Int) -> Text { "{turn + 1}{ordinal_suffix(turn)}" }
 
-pub fn route_letters(breath: Breath) -> Text {
-  breath.chambers.map(chamber => chamber_name(chamber)).join("")
-}
+pub fn route_letters(breath: Breath) -> Text { letters(breath.chambers) }
+
+fn letters(chambers: [Int]) -> Text { chambers.map(chamber => chamber_name(chamber)).join("") }
 
 pub fn way_out(breath: Breath) -> Text {
   match breath.exit {
     :bell => "the bell"
     :hole(hole) => "hole {chamber_name(hole)}"
   }
+}
+
+// In the form that a player's own marks take.
+pub fn write_mark(mark: Mark) -> Text {
+  finding = match mark.finding {
+    :crosses(chambers) => "crosses {letters(chambers)}"
+    :misses(chambers) => "misses {letters(chambers)}"
+    :settled(breath) => describe(breath)
+    :struck(breath) => "not {describe(breath)}"
+  }
+
+  "{ordinal(mark.turn)}: {finding}"
 }
 
 pub fn caption_of(piece: Composition) -> Text {
