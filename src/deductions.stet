@@ -20,6 +20,7 @@ pub fn is_allowed(step: Step, limit: Grade) -> Bool {
     :too_far(_, _) | :needs_all(_, _) | :used_up(_, _) | :only_route(_, _) => true
     :squeak(_, _, _) | :fork(_, _, _, _) => limit is not :easy
     :clash(_, _, _, _, _) => limit is :hard
+    :given(_) => false
   }
 }
 
@@ -66,6 +67,7 @@ pub spec fn follows(puzzle: Puzzle, earlier: [Step], step: Step) -> Bool {
             and conflict(puzzle, earlier, turn, route.breath, other, rival.breath, chamber)
         }
       }
+    :given(_) => false
   }
 }
 
@@ -83,6 +85,11 @@ pub fn says_crosses(step: Step, turn: Int, chamber: Int) -> Bool {
     :needs_all(its_chamber, turns) => its_chamber == chamber and turns.has(turn)
     :only_route(its_turn, route) => its_turn == turn and route.breath.chambers.has(chamber)
     :fork(its_turn, _, crosses, _) => its_turn == turn and names(crosses, chamber)
+    :given(mark) => mark.turn == turn and match mark.finding {
+      :crosses(chambers) => chambers.has(chamber)
+      :settled(breath) => breath.chambers.has(chamber)
+      :misses(_) | :struck(_) => false
+    }
     :too_far(_, _) | :used_up(_, _) | :squeak(_, _, _) | :clash(_, _, _, _, _) => false
   }
 }
@@ -94,12 +101,25 @@ pub fn says_misses(step: Step, turn: Int, chamber: Int) -> Bool {
     :only_route(its_turn, route) => its_turn == turn and not route.breath.chambers.has(chamber)
     :squeak(its_turn, _, hole) => its_turn <= turn and names(hole, chamber)
     :fork(its_turn, _, _, avoids) => its_turn == turn and names(avoids, chamber)
+    :given(mark) => mark.turn == turn and match mark.finding {
+      :misses(chambers) => chambers.has(chamber)
+      :settled(breath) => not breath.chambers.has(chamber)
+      :crosses(_) | :struck(_) => false
+    }
     :needs_all(_, _) | :clash(_, _, _, _, _) => false
   }
 }
 
 pub fn strikes(step: Step, turn: Int, breath: Breath) -> Bool {
-  step is :clash(its_turn, route, _, _, _) and its_turn == turn and route.breath == breath
+  match step {
+    :clash(its_turn, route, _, _, _) => its_turn == turn and route.breath == breath
+    :given(mark) => mark.turn == turn and match mark.finding {
+      :struck(route) => route == breath
+      :settled(route) => route != breath
+      :crosses(_) | :misses(_) => false
+    }
+    else => false
+  }
 }
 
 pub fn must_cross(earlier: [Step], turn: Int, chamber: Int) -> Bool {

@@ -124,7 +124,7 @@ spec fn is_stuck(puzzle: Puzzle, known: [Step], limit: Grade) -> Bool {
 }
 
 spec fn is_old_news(puzzle: Puzzle, known: [Step], step: Step) -> Bool {
-  step is not :clash(_, _, _, _, _) and every turn in 0..puzzle.notes.size {
+  step is not :clash(_, _, _, _, _) | :given(_) and every turn in 0..puzzle.notes.size {
     every chamber in 0..puzzle.horn.size() { adds_nothing(known, step, turn, chamber) }
   }
 }

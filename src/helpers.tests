@@ -1,9 +1,10 @@
 import /test/printed { Printed, all_printed }
 import ./composer { Composition }
 import ./horn { Horn, chamber_name, max_chambers }
+import ./pencil { read_marks }
 import ./routes { routes_of_length }
 import ./rules { Breath, Exit, Puzzle }
-import ./solver { solve }
+import ./solver { Step, solve }
 
 // Its chambers are lettered like this:
 //        C
@@ -43,6 +44,10 @@ pub fn solo(text: Str) -> List<Breath> {
     exit: Exit = if way_out == "bell" { :bell } else { :hole(chamber_named(way_out)) }
     Breath { chambers: route.char_list().map(letter => chamber_named("{letter}")), exit }
   })
+}
+
+pub fn given(puzzle: Puzzle, marks: Str) -> List<Step> {
+  read_marks(puzzle, marks).map(line => Step.given(line.mark))
 }
 
 pub fn puzzle_of(drawing: Str, thickness: [Size], notes: [Size]) -> Puzzle {

@@ -6,11 +6,18 @@ import ./rules { Breath, Exit, Puzzle }
 // `hole` holds the chamber that the breath escapes by, and is empty if it leaves by the bell.
 pub data Route { breath: Breath, crosses: Chambers, hole: Chambers }
 
+pub fn Route.new(take breath: Breath) -> Route {
+  crosses = Chambers.of(breath.chambers)
+  hole = if breath.exit is :hole(chamber) { Chambers.one(chamber) } else { Chambers.empty() }
+  Route { breath, crosses, hole }
+}
+
 // What's known of one breath. `routes` are those that fitted when `list_routes` was last called.
 pub data Marks {
   note: Size,
   crosses: Chambers = Chambers.empty(),
   avoids: Chambers = Chambers.empty(),
+  settled: Route? = none,
   struck: List<Route> = [],
   routes: List<Route> = [],
 }
@@ -66,6 +73,11 @@ pub fn Notebook.ways_out(self, atlas: Atlas, turn: Int) -> List<Chambers> {
 // Lists each breath's routes again, but gives up on a breath once it has found `enough`.
 pub fn Notebook.list_routes(edit self, atlas: Atlas, enough: Int) {
   for turn in 0..@breaths.size {
+    if @breaths[turn].settled is some(route) {
+      @breaths[turn].routes = [route]
+      continue
+    }
+
     var search = Search { holes: @possible_holes(turn), ways_out: @ways_out(atlas, turn), enough }
     search.extend(atlas, @breaths[turn], Chambers.empty(), atlas.inlets)
     @breaths[turn].routes = take search.found
@@ -86,8 +98,8 @@ fn Search.extend(edit self, atlas: Atlas, marks: Marks, crossed: Chambers, next:
   if marks.crosses.minus(crossed).size() > left { return }
   if left == 0 {
     last = @walk.last() else return
-    if atlas.rim.has(last) { @finish(marks, crossed, :bell) }
-    for hole in next.among(@holes).minus(crossed).members() { @finish(marks, crossed, :hole(hole)) }
+    if atlas.rim.has(last) { @finish(marks, :bell) }
+    for hole in next.among(@holes).minus(crossed).members() { @finish(marks, :hole(hole)) }
     return
   }
 
@@ -99,8 +111,7 @@ fn Search.extend(edit self, atlas: Atlas, marks: Marks, crossed: Chambers, next:
   }
 }
 
-fn Search.finish(edit self, marks: Marks, crosses: Chambers, exit: Exit) {
-  hole = if exit is :hole(chamber) { Chambers.one(chamber) } else { Chambers.empty() }
-  route = Route { breath: Breath { chambers: @walk, exit }, crosses, hole }
+fn Search.finish(edit self, marks: Marks, exit: Exit) {
+  route = Route(Breath { chambers: @walk, exit })
   if not marks.struck.has(route) { @found.push(route) }
 }

@@ -69,6 +69,7 @@ pub fn is_sound(puzzle: Puzzle, earlier: [Step], step: Step) -> Bool {
         names(places, chamber)
           and cannot_both_be(puzzle, earlier, turn, route.breath, other, rival.breath, chamber)
       }))
+    :given(_) => false
   }
 }
 

@@ -1,5 +1,5 @@
 import ./chambers { Chambers }
-import ./helpers { each_piece, puzzle_of, solo, stub }
+import ./helpers { each_piece, given, puzzle_of, solo, stub }
 
 test "accepts the steps of every printed puzzle, but not under an easier grade" {
   piece = each_piece()
@@ -70,6 +70,7 @@ test "refuses a lucky guess of any kind" {
     :fork(1, routes("ABC-D ABD-bell"), c, none_of),
     :fork(1, routes("ABC-D ABD-bell"), none_of, d),
     :clash(0, routes("ABDC-B")[0], 2, routes("A-B"), Chambers.of([0, 1, 2, 3])),
+    given(puzzle, "2nd: crosses C")[0],
   )
   expect not is_sound(puzzle, [], guess)
 }

@@ -2,6 +2,7 @@
 import ./atlas { Atlas }
 import ./chambers { Chambers }
 import ./notebook { Notebook, Route }
+import ./pencil { Mark }
 import ./rules { Breath, Puzzle }
 
 pub type Grade = easy | medium | hard
@@ -25,10 +26,12 @@ pub type Step =
   // This route can't be played along with any of another breath's few routes, because of the ice
   // at these places.
   | clash(turn: Int, route: Route, other: Int, other_routes: List<Route>, places: Chambers)
+  // A player's own mark. It isn't a deduction, but later steps may rest on it.
+  | given(Mark)
 
 pub fn Step.grade(self) -> Grade {
   match self {
-    :too_far(_, _) | :needs_all(_, _) | :used_up(_, _) | :only_route(_, _) => :easy
+    :too_far(_, _) | :needs_all(_, _) | :used_up(_, _) | :only_route(_, _) | :given(_) => :easy
     :squeak(_, _, _) | :fork(_, _, _, _) => :medium
     :clash(_, _, _, _, _) => :hard
   }
@@ -55,6 +58,14 @@ pub fn solve(puzzle: Puzzle, limit: Grade) -> Attempt {
   breaths =
     notebook.breaths.filter_map(marks => if marks.routes is [route] { route.breath } else { none })
   Attempt { steps, answer: if puzzle.is_solved_by(breaths) { breaths } else { none } }
+}
+
+// The step that `solve` would take if it had got this far.
+pub fn step_after(puzzle: Puzzle, earlier: [Step], limit: Grade) -> Step? {
+  atlas = Atlas(puzzle.horn)
+  var notebook = Notebook(puzzle)
+  for step in earlier { apply(edit notebook, atlas, step) }
+  next_step(edit notebook, atlas, limit)
 }
 
 // The easiest deduction that would add something to the notebook.
@@ -86,6 +97,21 @@ fn apply(edit notebook: Notebook, atlas: Atlas, step: Step) {
     }
     :fork(turn, _, crosses, avoids) => notebook.mark(turn, crosses, avoids)
     :clash(turn, route, _, _, _) => notebook.breaths[turn].struck.push(route)
+    :given(mark) => copy_mark(edit notebook, atlas, mark)
+  }
+}
+
+fn copy_mark(edit notebook: Notebook, atlas: Atlas, mark: Mark) {
+  (turn, nothing) = (mark.turn, Chambers.empty())
+  match mark.finding {
+    :crosses(chambers) => notebook.mark(turn, crosses: Chambers.of(chambers), avoids: nothing)
+    :misses(chambers) => notebook.mark(turn, crosses: nothing, avoids: Chambers.of(chambers))
+    :settled(breath) => {
+      route = Route(breath)
+      notebook.mark(turn, crosses: route.crosses, avoids: atlas.all.minus(route.crosses))
+      notebook.breaths[turn].settled = route
+    }
+    :struck(breath) => notebook.breaths[turn].struck.push(Route(breath))
   }
 }
 

@@ -1,7 +1,10 @@
 import random
+import /test/printed { printed }
 import ./grading { needs_its_grade }
-import ./helpers { breaths_in_solutions, comb, looped, played_backward, puzzle_of, solo, stub }
-import ./referee { count_crossings, is_sound, needs_no_guess }
+import ./helpers {
+  breaths_in_solutions, comb, given, looped, played_backward, puzzle_of, solo, stub,
+}
+import ./referee { count_crossings, is_sound, needs_no_guess, routes_left }
 
 fn attempt(puzzle: Puzzle) -> Attempt { solve(puzzle, :hard) }
 
@@ -30,6 +33,7 @@ fn Step.is_true_of(self, at: Int, breath: Breath) -> Bool {
     :fork(turn, _, crosses, avoids) =>
       at != turn or (crossed.has_all(crosses) and not crossed.meets(avoids))
     :clash(turn, route, _, _, _) => at != turn or breath != route.breath
+    :given(_) => panic("the solver takes nothing as given")
   }
 }
 
@@ -122,4 +126,32 @@ test "a squeak shows that later breaths missed its hole, but only if it had no o
 
   apply(edit notebook, atlas, step)
   expect notebook.breaths.map(marks => marks.avoids.names().join("")) == ["", "D", "D"]
+}
+
+test "carries on from a player's marks" {
+  puzzle = puzzle_of(stub, [3, 2, 2, 1], [4, 3, 1])
+  (marks, next) = each(
+    ("", Step.needs_all(0, [0, 1, 2])),
+    ("2nd: crosses A", Step.needs_all(0, [0, 2])),
+    ("1st: crosses A\n2nd: crosses A\n3rd: crosses A\n3rd: misses C", Step.needs_all(2, [0, 1])),
+    ("1st: crosses A\n2nd: crosses A\n3rd: A to hole B", Step.needs_all(1, [0, 1])),
+  )
+  expect step_after(puzzle, given(puzzle, marks), :easy) == next
+}
+
+// The same chambers could also lead to hole G.
+test "settling a route, or striking its rival, leaves it as the only one" {
+  puzzle = printed(:medium, 7).puzzle
+  chambers = "3rd: crosses ABDFHKNM"
+  (marks, left) = each(
+    ("", "ABDFHKNM-G ABDFHKNM-J"),
+    ("3rd: ABDFHKNM to hole J", "ABDFHKNM-J"),
+    ("3rd: not ABDFHKNM to hole G", "ABDFHKNM-J"),
+  )
+  (earlier, atlas) = (given(puzzle, "{chambers}\n{marks}"), Atlas(puzzle.horn))
+  var notebook = Notebook(puzzle)
+  for step in earlier { apply(edit notebook, atlas, step) }
+  notebook.list_routes(atlas, enough: 9)
+  expect notebook.breaths[2].routes.map(route => route.breath) == solo(left)
+  expect routes_left(puzzle, earlier, 2) == solo(left)
 }

@@ -77,6 +77,7 @@ proof fn step_is_true(puzzle: Puzzle, earlier: [Step], solution: [Breath], step:
     }
     :clash(turn, _, other, _, _) => never_conflict(puzzle, earlier, solution, turn, other)
     :only_route(_, _) | :fork(_, _, _, _) => {}  // The true route is among those that are listed.
+    :given(_) => {}                              // It never follows.
   }
 }
 

@@ -1,7 +1,8 @@
-// Puts breaths, marks and deductions into words.
+// Puts breaths, marks, mistakes and deductions into words.
 import ./chambers { Chambers }
 import ./composer { Composition }
 import ./horn { chamber_name }
+import ./mistakes { Mistake, Place }
 import ./notebook { Route }
 import ./pencil { Mark }
 import ./rules { Breath, Puzzle }
@@ -38,6 +39,26 @@ pub fn write_mark(mark: Mark) -> Text {
   }
 
   "{ordinal(mark.turn)}: {finding}"
+}
+
+pub fn point_out(line_number: Int, mistake: Mistake) -> Text {
+  what: Text = match mistake {
+    :wrong_length(note) => "doesn't fit a note of {note}"
+    :comes_back(chamber) => "comes back to {chamber_name(chamber)}"
+    :no_way(from, to) => "can't get from {place_name(from)} to {place_name(to)}"
+    :wrong_route => "is wrong"
+    :wrong_about(chamber) => "is wrong about {chamber_name(chamber)}"
+  }
+
+  "Line {line_number} {what}."
+}
+
+fn place_name(place: Place) -> Str {
+  match place {
+    :mouthpiece => "the mouthpiece"
+    :chamber(chamber) => chamber_name(chamber)
+    :bell => "the bell"
+  }
 }
 
 pub fn caption_of(piece: Composition) -> Text {
@@ -83,6 +104,7 @@ fn explain(puzzle: Puzzle, step: Step) -> Text {
       "The {ordinal(turn)} breath goes {choices(routes)}. {whichever}, it {facts.join(", and ")}."
     }
     :clash(turn, route, other, routes, places) => "The {ordinal(other)} breath goes {choices(routes)}. The ice at {listed(places.names(), "and")} allows none of that if the {ordinal(turn)} goes {describe(route.breath)}, so strike that route."
+    :given(mark) => write_mark(mark)
   }
 }
 

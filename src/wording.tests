@@ -140,6 +140,7 @@ test "a sentence names every breath, chamber and route of its step, and no other
         + letters_where(puzzle, at => places.has(at))
         + turn_names([turn])
         + route_names([route])
+      :given(_) => panic("the solver takes nothing as given")
     }
   }
 }
