@@ -2,6 +2,8 @@ import cli
 import io
 import ./book { save_book }
 import ./composer { Number, compose }
+import ./hints { hint_for }
+import ./pencil { Refusal, read_marks }
 import ./selection { Count }
 import ./sheets
 import ./solver { Grade }
@@ -11,12 +13,14 @@ import ./wording
 // Makes printable logic puzzles about a solo that melts an ice trumpet. GRADE is easy, medium or
 // hard, NUMBER is any number from 1 up, and the same two always give the same puzzle.
 type Command =
-  | book(folder: cli.File, Contents)  // save all that follows, for a few puzzles of each grade
+  // save the sheets, steps and sounds of a few puzzles of each grade
+  | book(folder: cli.File, Contents)
   | example(Output)  // draw the rules and a worked example, as SVG
   | puzzle(grade: Grade, number: Number, Output)  // draw a puzzle sheet, as SVG
   | answer(grade: Grade, number: Number, Output)  // paint its answer sheet, as SVG
   | steps(grade: Grade, number: Number, Output)  // explain how to solve it, step by step
   | sound(grade: Grade, number: Number, Output)  // play its solo, as WAV
+  | hint(grade: Grade, number: Number, Output)  // give one hint, from your marks on standard input
 
 data Output {
   out: cli.File?,  // save it there, in place of printing it
@@ -42,6 +46,11 @@ fn run(command: Command) {
     :steps(grade, number, output) => deliver(output, wording.walkthrough(compose(grade, number)))
     :sound(grade, number, output) =>
       deliver(output, sound.record(compose(grade, number).puzzle.notes))
+    :hint(grade, number, output) => {
+      piece = compose(grade, number)
+      lines = read_marks(piece.puzzle, io.read_stdin())
+      deliver(output, wording.write_hint(piece.puzzle, hint_for(piece, lines)))
+    }
   }
 }
 
@@ -51,6 +60,9 @@ fn deliver(output: Output, contents: [u8]) {
 
 fn main() -> u8 {
   command = cli.read<Command>("trumpet") catch e { return cli.report(e) }
-  run(command) catch e { return io.report(1, "trumpet: {e}") }
+  run(command) catch e {
+    return io.report(if e is Refusal(_) { 2 } else { 1 }, "trumpet: {e}")
+  }
+
   0
 }

@@ -56,3 +56,27 @@ test "a file that can't be saved exits with 1" with scenarios {
     expect result.exit_code == 1 and result.stderr.contains("no such file or folder")
   })
 }
+
+test "a hint comes from the marks on standard input, and is printed or saved" with scenarios {
+  (input, hint) = each(
+    (
+      "1st: crosses A\n2nd: crosses A\n3rd: crosses A\n4th: crosses A\n",
+      "To melt A's 5 layers, the 5th breath must cross it.\n5th: crosses A\n",
+    ),
+    ("\n1st: misses A", "Line 2 is wrong about A.\n"),
+  )
+  with_tool(() => {
+    expect run_command("hint easy 2", input: input) == CommandResult { stdout: hint }
+    expect run_command("hint easy 2 -o hint.txt", input: input) == CommandResult {}
+    expect read_file("hint.txt") == hint
+  })
+}
+
+test "a refused line goes before a mistaken one, exits with 2, and makes nothing" with scenarios {
+  command = each("hint easy 2", "hint easy 2 -o hint.txt")
+  with_tool(() => {
+    expect run_command(command, input: "1st: misses A\n\n6th: crosses A\n")
+      == CommandResult { exit_code: 2, stderr: "trumpet: line 3: this puzzle has no 6th breath\n" }
+    expect read_file("hint.txt") is none
+  })
+}

@@ -1,6 +1,7 @@
 // Puts breaths, marks, mistakes and deductions into words.
 import ./chambers { Chambers }
 import ./composer { Composition }
+import ./hints { Hint }
 import ./horn { chamber_name }
 import ./mistakes { Mistake, Place }
 import ./notebook { Route }
@@ -69,13 +70,29 @@ pub fn caption_of(piece: Composition) -> Text {
 pub fn walkthrough(piece: Composition) -> Text {
   var text = "{caption_of(piece)}\n\n"
   for index, step in piece.steps {
-    mark = if step.grade() is :easy { "" } else { "({step.grade()}) " }
-    text.add("{"{index + 1}".pad_start(2)}. {mark}{explain(piece.puzzle, step)}\n")
+    text.add("{"{index + 1}".pad_start(2)}. {with_grade(piece.puzzle, step)}\n")
   }
 
   text.add("\nThat leaves one route for each breath:\n")
   for turn, breath in piece.answer { text.add("  {ordinal(turn)}: {describe(breath)}\n") }
   text
+}
+
+pub fn write_hint(puzzle: Puzzle, hint: Hint) -> Text {
+  match hint {
+    :mistake(line_number, mistake) => "{point_out(line_number, mistake)}\n"
+    :solved => "Solved.\n"
+    :step(step, additions) => {
+      var text = "{with_grade(puzzle, step)}\n"
+      for mark in additions { text.add("{write_mark(mark)}\n") }
+      text
+    }
+  }
+}
+
+fn with_grade(puzzle: Puzzle, step: Step) -> Text {
+  label = if step.grade() is :easy { "" } else { "({step.grade()}) " }
+  "{label}{explain(puzzle, step)}"
 }
 
 fn explain(puzzle: Puzzle, step: Step) -> Text {
