@@ -1,7 +1,11 @@
+import random
 import /test/printed { printed }
-import ./helpers { piece_of }
-import ./pencil { read_marks }
-import ./wording { write_hint }
+import ./chambers { Chambers }
+import ./helpers { each_piece, given, piece_of }
+import ./pencil { Finding, read_marks }
+import ./routes { routes_of_length }
+import ./solver { Grade }
+import ./wording { walkthrough, write_hint, write_mark }
 
 fn ask(piece: Composition, marks: Str) -> Text {
   write_hint(piece.puzzle, hint_for(piece, read_marks(piece.puzzle, marks)))
@@ -103,4 +107,100 @@ test "settling every breath solves it" {
     6th: A to hole B
     """
   expect ask_medium_7(marks) == "Solved.\n"
+}
+
+// Pastes in each hint's marks until the puzzle is solved, and returns the hints' sentences.
+fn play(piece: Composition, start: [Text]) -> List<Text> {
+  var marks = copy start, sentences = List<Text>()
+  loop {
+    reply = ask(piece, marks.join("\n"))
+    if reply == "Solved.\n" { return sentences }
+
+    lines = reply.lines()
+    expect lines.size >= 2
+    for harder in Grade.all[Int(piece.grade) + 1..] { expect not reply.starts_with("({harder})") }
+    sentences.push(lines[0])
+    for line in lines[1..] {
+      expect not marks.has(line)
+      marks.push(line)
+    }
+  }
+}
+
+test "from nothing, the hints go through the steps, and then settle the rest, latest first" {
+  set_time_limit(120s)
+  piece = each_piece()
+  var expected = walkthrough(piece).lines()[2..2 + piece.steps.size].map(line => "{line[4..]}")
+  for turn, breath in reverse piece.answer {
+    if piece.steps.has(:only_route(turn, Route(breath))) { continue }
+    mark = write_mark(Mark { turn, finding: :settled(breath) })
+    expected.push("One route is left for the {mark.replace(":", " breath:")}.")
+  }
+
+  expect play(piece, []) == expected
+}
+
+// Right marks of every form, from a few to many, whether or not a player could have deduced them.
+fn lucky_marks(piece: Composition, edit rng: random.Rng) -> List<Text> {
+  rarity = rng.between(2, 20)
+  var marks = List<Text>()
+  for turn, truth in piece.answer {
+    var findings: List<Finding> = [:settled(truth)]
+    for chamber in 0..piece.puzzle.horn.size() {
+      findings.push(
+        if truth.chambers.has(chamber) { :crosses([chamber]) } else { :misses([chamber]) }
+      )
+    }
+
+    // The routes that are nearly right are the ones whose striking changes a hint.
+    for breath in routes_of_length(piece.puzzle.horn, truth.chambers.size) {
+      if breath == truth or (breath.exit is :hole(hole) and breath.chambers.has(hole)) { continue }
+      if breath.chambers.count(chamber => not truth.chambers.has(chamber)) <= 1 {
+        findings.push(:struck(breath))
+      }
+    }
+
+    for finding in findings {
+      if rng.below(rarity) == 0 { marks.push(write_mark(Mark { turn, finding })) }
+    }
+  }
+
+  rng.shuffle(edit marks)
+  marks
+}
+
+test "from any right marks, adding each hint's marks solves the puzzle" {
+  set_time_limit(120s)
+  piece = each_piece()
+  var rng = random.stream(piece.number, each(0..3))
+  _ = play(piece, lucky_marks(piece, edit rng))
+}
+
+test "a hint doesn't depend on the order of the marks, or on repeats" {
+  piece = each_piece()
+  var rng = random.new(piece.number)
+  marks = lucky_marks(piece, edit rng)
+  expect ask(piece, (marks.reversed() + marks).join("\n")) == ask(piece, marks.join("\n"))
+}
+
+test "one false line among right ones is blamed, even if every breath is settled" {
+  piece = each_piece()
+  var rng = random.new(piece.number)
+  var marks = lucky_marks(piece, edit rng)
+  for turn, breath in piece.answer {
+    marks.push(write_mark(Mark { turn, finding: :settled(breath) }))
+  }
+
+  expect ask(piece, marks.join("\n")) == "Solved.\n"
+
+  at = rng.below(marks.size + 1)
+  marks.insert(at, write_mark(Mark { turn: 1, finding: :struck(piece.answer[1]) }))
+  expect ask(piece, marks.join("\n")) == "Line {at + 1} is wrong.\n"
+}
+
+test "a squeak gives a line for each later breath that didn't miss its hole yet" {
+  puzzle = printed(:medium, 7).puzzle
+  squeak = Step.squeak(3, [], Chambers.one(9))
+  expect marks_to_add(puzzle, given(puzzle, "5th: misses K"), squeak).map(mark => write_mark(mark))
+    == ["4th: misses K", "6th: misses K"]
 }
