@@ -16,6 +16,19 @@ spec fn are_right(piece: Composition, lines: [Line]) -> Bool {
   every line in lines { is_right(piece.puzzle, piece.answer, line.mark) }
 }
 
+spec fn as_given(lines: [Line]) -> [Step] { lines.map(line => Step.given(line.mark)) }
+
+// The mark says something that the player's lines don't, in any form.
+spec fn is_news(lines: [Line], mark: Mark) -> Bool {
+  known = as_given(lines)
+  (every line in lines { line.mark != mark }) and match mark.finding {
+    :crosses(chambers) => any chamber in chambers { not must_cross(known, mark.turn, chamber) }
+    :misses(chambers) => any chamber in chambers { not must_miss(known, mark.turn, chamber) }
+    :settled(_) => true
+    :struck(breath) => every step in known { not strikes(step, mark.turn, breath) }
+  }
+}
+
 pub fn hint_for(piece: Composition, lines: [Line]) -> Hint {
   proved require solves(piece.puzzle, piece.answer)
   claim (result is :mistake(_, _)) == not are_right(piece, lines)
@@ -41,7 +54,7 @@ pub fn hint_for(piece: Composition, lines: [Line]) -> Hint {
   // Pasting a hint's marks always gets the player further, and never earns them the blame.
   claim if result is :step(_, additions) {
     additions.size > 0 and every mark in additions {
-      is_new(as_given(lines), mark) and is_right(piece.puzzle, piece.answer, mark)
+      is_news(lines, mark) and is_right(piece.puzzle, piece.answer, mark)
     }
   }
 
@@ -57,7 +70,7 @@ pub fn hint_for(piece: Composition, lines: [Line]) -> Hint {
   }) else return :solved
 
   // The solver only runs out of steps when each breath has one route left.
-  known = as_given(lines)
+  known = lines.map(line => Step.given(line.mark))
   step =
     step_after(puzzle, known, piece.grade) else Step.only_route(unsettled, Route(answer[unsettled]))
   if not is_allowed(step, piece.grade) or not is_sound(puzzle, known, step) {
@@ -73,8 +86,6 @@ pub fn hint_for(piece: Composition, lines: [Line]) -> Hint {
 
   :step(step, additions)
 }
-
-fn as_given(lines: [Line]) -> List<Step> { lines.map(line => Step.given(line.mark)) }
 
 fn is_new(known: [Step], mark: Mark) -> Bool {
   match mark.finding {

@@ -1,7 +1,7 @@
 // Judges a player's mark, by the sheet and by the solution.
 import ./horn { Horn }
 import ./pencil { Mark }
-import ./rules { Breath, Puzzle, is_route, is_walk, solves }
+import ./rules { Breath, Puzzle, is_route, solves }
 
 pub type Place = mouthpiece | chamber(Int) | bell
 
