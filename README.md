@@ -14,13 +14,15 @@ Build it with `stet build -o trumpet`. Then:
     ./trumpet example -o example.svg          # the rules and a worked example: start here
     ./trumpet puzzle medium 12 -o puzzle.svg
     ./trumpet answer medium 12 -o answer.svg
-    ./trumpet steps medium 12                 # the reasoning, a line at a time, if you're stuck
+    ./trumpet steps medium 12                 # the reasoning, a line at a time, and the answer
+    ./trumpet hint medium 12 < marks.txt      # one hint from your own marks, if you're stuck
     ./trumpet sound medium 12 -o solo.wav
 
 Open winter/book.html in a browser to print the whole book, answers last. Sheets are A4, and the
 book shrinks them by 7% on US Letter. Without `-o`, a command prints what it makes, and a file
 that's already there is replaced. A hard puzzle usually takes a second or two to compose, and now
-and then fifteen. The exit code is 2 for a wrong command line, and 1 if something can't be saved.
+and then fifteen. The exit code is 2 for a wrong command line or a refused mark, and 1 if something
+can't be saved or standard input fails.
 
 A book never has the same puzzle twice. For each grade it takes the numbers in order from `--from`,
 leaves out any whose puzzle it already has, and goes on until it has `--each`. So
@@ -41,6 +43,43 @@ out would take it past the largest, it says so, saves no book.html and exits wit
 | medium | 6 | A breath's last two or three routes agree on a chamber, or a squeak shows when a hole was made |
 | hard | 7 | A route leaves no way for another breath, where each has at most four routes left |
 
+## Hints
+
+Write your pencil marks in a file, one on a line, in any order and in either case:
+
+    2nd: crosses ABE
+    2nd: misses CF
+    5th: ABDC to hole F
+    1st: not ABDGJLPQS to the bell
+
+The third form settles a route, and the fourth strikes one. `hint` points out your first mistaken
+line, or says `Solved.` once you've settled every breath, or else gives one step and the marks to
+paste in. It refuses a line that it can't read, or that names a breath or chamber the puzzle lacks.
+Here's a short round:
+
+    $ cat marks.txt
+    2nd: crosses ABG
+    5th: ABDC to hole F
+    6th: A to hole B
+    $ ./trumpet hint medium 7 < marks.txt
+    Line 1 is wrong about G.
+
+Change that G to E, and ask again:
+
+    $ ./trumpet hint medium 7 < marks.txt
+    To melt A's 6 layers, the 1st, 3rd and 4th breaths must cross it.
+    1st: crosses A
+    3rd: crosses A
+    4th: crosses A
+
+Paste those three marks into the file, and go on:
+
+    $ ./trumpet hint medium 7 < marks.txt
+    To melt B's 5 layers, the 1st, 3rd and 4th breaths must cross it.
+    1st: crosses B
+    3rd: crosses B
+    4th: crosses B
+
 ## How sure it is
 
 **Checked for every puzzle, by checks that are proved.** If one of these failed, the program would
@@ -50,9 +89,17 @@ stop and draw nothing for that puzzle. That they always pass is only tested.
   another way out. The rules are `solves` in src/rules.stet.
 - You never have to guess. Each step follows from the sheet and the steps before it, a step that
   lists a breath's routes lists all that are left, and the steps leave one route for each breath.
+- Each route that a hard step lists conflicts with the struck one at a chamber that the step names.
+  That it names just the first such chamber for each is only tested.
 - The grade is right. No step is harder than it, and the deductions of an easier grade can't finish
   the puzzle, in any order. The deductions are those in the table, which `follows` in
   src/deductions.stet spells out. A person may see a shortcut that isn't among them.
+
+**Checked for every hint, in the same way.**
+
+- Its step follows from the sheet and your marks, and is no harder than the puzzle's grade.
+- It gives at least one mark, and each is right and new to you. That they're the marks which the
+  step speaks of is only tested.
 
 **Proved.**
 
@@ -65,9 +112,12 @@ stop and draw nothing for that puzzle. That they always pass is only tested.
   Each is the puzzle that its number gives alone, and a number is skipped only if one of them is the
   same as its puzzle. The definition is `are_same` in src/sameness.stet. Which files are saved, and
   what's printed about them, are only tested.
+- A hint blames a line just when one is mistaken, and then blames the first. It says `Solved.` just
+  when none is and every breath is settled. The definition is `is_right` in src/mistakes.stet.
+  Reading and numbering your lines, and the reason that's given for a mistake, are only tested.
 
-The proofs stop at the puzzle and the steps in memory. They take as given which hexagons touch, and
-they don't cover the worked example, which is made by hand. All of that is tested.
+The proofs stop at the puzzle, the steps and the marks in memory. They take as given which hexagons
+touch, and they don't cover the worked example, which is made by hand. All of that is tested.
 
 **Only tested.**
 
@@ -88,6 +138,8 @@ they don't cover the worked example, which is made by hand. All of that is teste
 - A puzzle sheet is a page of A4 with the rules on it, and its walls show in gray. It doesn't depend
   on the answer or the steps.
 - `steps` prints every step, in order, with all the breaths, chambers and routes that it's about.
+- From no marks, the hints go through `steps` in order. From scattered right marks, pasting in each
+  hint's marks ends at `Solved.` Both are tried on the 53 pinned puzzles.
 - A book has files for just the puzzles that it chose, and shows them in order, with the answers
   last. It names each number that it left out, and where that grade ends.
 - The sound has the staff's pitches.
@@ -98,6 +150,7 @@ they don't cover the worked example, which is made by hand. All of that is teste
 - **Solving:** solver, with notebook, atlas and chambers. wording explains its steps.
 - **Checking the steps:** deductions defines them, and soundness proves them safe. referee checks
   that the solver's steps follow, and grading that easier ones wouldn't do.
+- **Hints:** pencil reads the marks, mistakes judges them, and hints asks the solver for a step.
 - **Composing:** composer grows a draft backward from the last note, inside one of the molds.
 - **Choosing a book's puzzles:** selection leaves out those that sameness finds to be repeats.
 - **Output:** sheets lays out horn_art, staff and watercolor, which draw with pen. The rest are
