@@ -7,9 +7,11 @@ import ./rules { Breath, Exit, Puzzle }
 pub data Route { breath: Breath, crosses: Chambers, hole: Chambers }
 
 pub fn Route.new(take breath: Breath) -> Route {
-  crosses = Chambers.of(breath.chambers)
-  hole = if breath.exit is :hole(chamber) { Chambers.one(chamber) } else { Chambers.empty() }
-  Route { breath, crosses, hole }
+  Route { crosses: Chambers.of(breath.chambers), hole: hole_of(breath.exit), breath }
+}
+
+fn hole_of(exit: Exit) -> Chambers {
+  if exit is :hole(chamber) { Chambers.one(chamber) } else { Chambers.empty() }
 }
 
 // What's known of one breath. `routes` are those that fitted when `list_routes` was last called.
@@ -98,8 +100,8 @@ fn Search.extend(edit self, atlas: Atlas, marks: Marks, crossed: Chambers, next:
   if marks.crosses.minus(crossed).size() > left { return }
   if left == 0 {
     last = @walk.last() else return
-    if atlas.rim.has(last) { @finish(marks, :bell) }
-    for hole in next.among(@holes).minus(crossed).members() { @finish(marks, :hole(hole)) }
+    if atlas.rim.has(last) { @finish(marks, crossed, :bell) }
+    for hole in next.among(@holes).minus(crossed).members() { @finish(marks, crossed, :hole(hole)) }
     return
   }
 
@@ -111,7 +113,7 @@ fn Search.extend(edit self, atlas: Atlas, marks: Marks, crossed: Chambers, next:
   }
 }
 
-fn Search.finish(edit self, marks: Marks, exit: Exit) {
-  route = Route(Breath { chambers: @walk, exit })
+fn Search.finish(edit self, marks: Marks, crosses: Chambers, exit: Exit) {
+  route = Route { breath: Breath { chambers: @walk, exit }, crosses, hole: hole_of(exit) }
   if not marks.struck.has(route) { @found.push(route) }
 }
