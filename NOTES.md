@@ -1,9 +1,7 @@
 # Notes
 
 ## Open questions
-- Does "the sheet itself forbids" cover a route to a hole that can't have worn through yet, such as
-  any hole for the 1st breath? None of the three reasons says that, so for now it doesn't: settling
-  such a route "is wrong", and striking it is right.
+None.
 
 ## Rules that must always hold
 1. The answer obeys the rules on the sheet, and its final note uses up the last ice.
@@ -11,7 +9,8 @@
 3. I never have to guess: each step follows from the sheet and the steps before it.
 4. The grade is that of the hardest deduction that I need, no more and no less.
 5. The tune climbs, and a lower note always travels farther.
-6. I can read every number in gray print, and the puzzle sheet gives nothing away.
+6. I can read every number in gray print, and the puzzle sheet gives nothing away but a breath that
+   I asked for.
 7. The same grade and number always give the same puzzle, so an answer printed later still fits.
    That holds in a book or alone.
 8. A finished book has as many puzzles of each grade as I asked for, and no two are the same.
@@ -20,6 +19,9 @@
 11. Every hinted step follows from the sheet and my marks, adds a mark that I didn't have, and is no
     harder than the puzzle's grade.
 12. From any marks with no mistake, adding each hint's marks always brings me to `Solved.`
+13. A given route, drawn or named, is that breath's own, so the usual answer sheet still fits.
+14. With a breath given, each step follows from the sheet, that breath and the steps before it, and
+    together they leave one route for each breath.
 
 ## Other rules
 - The hole that a breath escapes by doesn't count in its note. Nor do the mouthpiece and the bell.
@@ -48,9 +50,14 @@
   that are new to me, alphabetically.
 - A route that the sheet forbids is a mistake even if I strike it. Its length is checked first, and
   then each move, way out included, where coming back goes before not touching.
+- The sheet forbids a route for those three reasons alone. So it's right to strike a route to a hole
+  that can't have worn through yet, and settling one just "is wrong".
 - A false `crosses` or `misses` is blamed for its first wrong letter, in my order.
 - A mark's letters are one word, which may repeat a letter. Tabs count as spaces, spaces around the
   colon are optional, and a breath has to be spelled properly, so `2th` is refused.
+- A puzzle keeps its grade with a breath given, though the steps that are left may all be easier.
+- A given breath's small horn keeps every letter, and its arrow stops short of its hole's. It doesn't
+  show the ice that the breath met, or any other hole, which would give earlier breaths away.
 - There's clear paper between every note, with its dab of paint, and its number.
 - An answer's painting, with its splashes, stays between the heading's rule and the staff.
 - Sheets are A4, and there's no layout for US Letter.
