@@ -84,6 +84,11 @@ test "striking a route that the sheet forbids is a mistake" {
   expect ask_medium_7(marks) == "Line 2 can't get from D to K.\n"
 }
 
+test "it's right to strike a route to a hole that can't have worn through yet" {
+  marks = "1st: not ABDGJLPQT to hole R\n1st: ABEGJLPQT to hole R\n"
+  expect ask_medium_7(marks) == "Line 2 is wrong.\n"
+}
+
 test "a wrong way out doesn't solve the puzzle" {
   marks = """
     6th: A to hole B
