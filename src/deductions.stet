@@ -9,8 +9,15 @@ import ./solver { Grade, Step }
 // Each step follows from those before it, none is harder than `limit`, and they settle every
 // breath.
 pub spec fn works_out(puzzle: Puzzle, steps: [Step], limit: Grade) -> Bool {
+  works_out_from(puzzle, steps, limit, given_count: 0)
+}
+
+// The same, but the first `given_count` steps are where the player starts, so they needn't follow.
+pub spec fn works_out_from(puzzle: Puzzle, steps: [Step], limit: Grade, given_count: Int) -> Bool {
   (every at, step in steps {
-    follows(puzzle, steps[..at], step) and is_allowed(step, limit)
+    if at >= given_count {
+      follows(puzzle, steps[..at], step) and is_allowed(step, limit)
+    }
   }) and (every turn in 0..puzzle.notes.size { is_settled(puzzle, steps, turn) })
 }
 

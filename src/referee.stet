@@ -3,7 +3,7 @@
 import ./deductions {
   End, conflict, could_be_hole, fewest_crossings, follows, is_allowed, is_beside, is_in_reach,
   is_left, is_near, is_turn, lists_all, most_crossings, must_cross, must_miss, names, strikes,
-  works_out,
+  works_out_from,
 }
 import ./notebook { Route }
 import ./routes { routes_of_length }
@@ -13,10 +13,11 @@ import ./solver { Grade, Step }
 // No deduction looks at a breath that has more routes than this.
 const most_routes = 4
 
-pub fn needs_no_guess(puzzle: Puzzle, steps: [Step], limit: Grade) -> Bool {
-  claim if result { works_out(puzzle, steps, limit) }
+pub fn needs_no_guess(puzzle: Puzzle, steps: [Step], limit: Grade, given_count: Int = 0) -> Bool {
+  claim if result { works_out_from(puzzle, steps, limit, given_count) }
 
   for at, step in steps {
+    if at < given_count { continue }
     if not is_allowed(step, limit) or not is_sound(puzzle, steps[..at], step) { return false }
   }
 

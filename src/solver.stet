@@ -26,7 +26,7 @@ pub type Step =
   // This route can't be played along with any of another breath's few routes, because of the ice
   // at these places.
   | clash(turn: Int, route: Route, other: Int, other_routes: List<Route>, places: Chambers)
-  // A player's own mark. It isn't a deduction, but later steps may rest on it.
+  // A player's own mark, or a given breath. It isn't a deduction, but later steps may rest on it.
   | given(Mark)
 
 pub fn Step.grade(self) -> Grade {
@@ -46,10 +46,11 @@ pub fn Attempt.grade(self) -> Grade {
   @steps.map(step => step.grade()).max_by(grade => Int(grade)) else :easy
 }
 
-// Uses no deduction that's harder than `limit`.
-pub fn solve(puzzle: Puzzle, limit: Grade) -> Attempt {
+// Uses no deduction that's harder than `limit`. Its steps begin with any that are already `known`.
+pub fn solve(puzzle: Puzzle, limit: Grade, known: [Step] = []) -> Attempt {
   atlas = Atlas(puzzle.horn)
-  var notebook = Notebook(puzzle), steps = List<Step>()
+  var notebook = Notebook(puzzle), steps = copy known
+  for step in known { apply(edit notebook, atlas, step) }
   while next_step(edit notebook, atlas, limit) is some(step) {
     apply(edit notebook, atlas, step)
     steps.push(step)
