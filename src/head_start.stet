@@ -1,12 +1,32 @@
 // Starts a player off with one breath of the answer.
 import ./composer { Composition }
 import ./deductions { works_out_from }
-import ./pencil { Mark }
+import ./pencil { Mark, read_turn }
 import ./referee { needs_no_guess }
 import ./rules { Breath }
 import ./solver { Step, solve }
+import ./wording { ordinal }
 
 pub data HeadStart { turn: Int, breath: Breath }
+
+pub data NoSuchBreath { name: Text, note_count: Size }
+
+pub NoSuchBreath is Shown {
+  fn text(self) -> LogLine {
+    "can't give {@name}: this puzzle's breaths are written 1st to {ordinal(@note_count - 1)}"
+  }
+}
+
+// The breath's name is spelled as in a mark, such as "3rd".
+pub fn give(piece: Composition, name: Str) -> HeadStart {
+  claim if succeeds { piece.answer.get(result.turn) == result.breath }
+
+  turn = read_turn(piece.puzzle, name.trim().lower_ascii()) catch _ {
+    fail NoSuchBreath { name, note_count: piece.puzzle.notes.size }
+  }
+
+  HeadStart { turn, breath: piece.answer[turn] }
+}
 
 // The given breath, as a settled mark, and then the deductions that finish the puzzle from there.
 pub fn steps_from(piece: Composition, start: HeadStart) -> List<Step> {

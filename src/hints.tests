@@ -1,6 +1,7 @@
 import random
 import /test/printed { printed }
 import ./chambers { Chambers }
+import ./head_start { HeadStart }
 import ./helpers { each_piece, given, piece_of }
 import ./pencil { Finding, read_marks }
 import ./routes { routes_of_length }
@@ -143,6 +144,25 @@ test "from nothing, the hints go through the steps, and then settle the rest, la
   }
 
   expect play(piece, []) == expected
+}
+
+test "a given breath's steps are the hints from that settled mark, less the closing ones" {
+  set_time_limit(120s)
+  piece = each_piece()
+  turn = each(0..piece.answer.size)
+  breath = piece.answer[turn]
+  text = walkthrough(piece, HeadStart { turn, breath })
+  [_, _, numbered, ending] = text.split_text("\n\n").list() else panic("not four parts")
+  steps = numbered.lines().map(line => "{line[4..]}")
+  var closing = List<Text>()
+  for other, route in reverse piece.answer {
+    mark = write_mark(Mark { turn: other, finding: :settled(route) })
+    sentence = "One route is left for the {mark.replace(":", " breath:")}."
+    if other != turn and not steps.has(sentence) { closing.push(sentence) }
+  }
+
+  expect play(piece, [write_mark(Mark { turn, finding: :settled(breath) })]) == steps + closing
+  expect walkthrough(piece).ends_with("\n\n{ending}")
 }
 
 // Right marks of every form, from a few to many, whether or not a player could have deduced them.

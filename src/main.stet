@@ -1,7 +1,8 @@
 import cli
 import io
 import ./book { save_book }
-import ./composer { Number, compose }
+import ./composer { Composition, Number, compose }
+import ./head_start { HeadStart, NoSuchBreath, give }
 import ./hints { hint_for }
 import ./pencil { Refusal, read_marks }
 import ./selection { Count }
@@ -18,12 +19,16 @@ type Command =
   | example(Output)  // draw the rules and a worked example, as SVG
   | puzzle(grade: Grade, number: Number, Output)  // draw a puzzle sheet, as SVG
   | answer(grade: Grade, number: Number, Output)  // paint its answer sheet, as SVG
-  | steps(grade: Grade, number: Number, Output)  // explain how to solve it, step by step
+  | steps(grade: Grade, number: Number, Start, Output)  // explain how to solve it, step by step
   | sound(grade: Grade, number: Number, Output)  // play its solo, as WAV
   | hint(grade: Grade, number: Number, Output)  // give one hint, from your marks on standard input
 
 data Output {
   out: cli.File?,  // save it there, in place of printing it
+}
+
+data Start {
+  given: Text?,  // start off with this breath's route, such as 3rd
 }
 
 data Contents {
@@ -34,6 +39,7 @@ data Contents {
 Command is cli.Cli
 Contents is cli.Cli { first as "--from", count as "--each" }
 Output is cli.Cli { out as "-o --out" }
+Start is cli.Cli { given as "--given BREATH" }
 
 fn run(command: Command) {
   match command {
@@ -43,7 +49,10 @@ fn run(command: Command) {
       deliver(output, sheets.puzzle_sheet_of(compose(grade, number)))
     :answer(grade, number, output) =>
       deliver(output, sheets.answer_sheet_of(compose(grade, number)))
-    :steps(grade, number, output) => deliver(output, wording.walkthrough(compose(grade, number)))
+    :steps(grade, number, start, output) => {
+      piece = compose(grade, number)
+      deliver(output, wording.walkthrough(piece, start.breath_of(piece)))
+    }
     :sound(grade, number, output) =>
       deliver(output, sound.record(compose(grade, number).puzzle.notes))
     :hint(grade, number, output) => {
@@ -54,6 +63,8 @@ fn run(command: Command) {
   }
 }
 
+fn Start.breath_of(self, piece: Composition) -> HeadStart? { give(piece, try @given) }
+
 fn deliver(output: Output, contents: [u8]) {
   io.save_or_print(output.out?.path(), add => add(contents))
 }
@@ -61,7 +72,7 @@ fn deliver(output: Output, contents: [u8]) {
 fn main() -> u8 {
   command = cli.read<Command>("trumpet") catch e { return cli.report(e) }
   run(command) catch e {
-    return io.report(if e is Refusal(_) { 2 } else { 1 }, "trumpet: {e}")
+    return io.report(if e is Refusal(_) | NoSuchBreath(_) { 2 } else { 1 }, "trumpet: {e}")
   }
 
   0

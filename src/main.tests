@@ -39,6 +39,12 @@ test "a wrong command line exits with 2, and prints nothing" with scenarios {
     "steps tepid 1",
     "steps easy 0",
     "steps easy 1.5",
+    "steps easy 1 --given",
+    "answer easy 1 --given 1st",
+    "sound easy 1 --given 1st",
+    "hint easy 1 --given 1st",
+    "example --given 1st",
+    "book b --given 1st",
     "sing",
     "book",
     "book b --each 0",
@@ -78,5 +84,29 @@ test "a refused line goes before a mistaken one, exits with 2, and makes nothing
     expect run_command(command, input: "1st: misses A\n\n6th: crosses A\n")
       == CommandResult { exit_code: 2, stderr: "trumpet: line 3: this puzzle has no 6th breath\n" }
     expect read_file("hint.txt") is none
+  })
+}
+
+test "a given breath is spelled as in a mark, in either case" with scenarios {
+  name = each("2nd", "2ND")
+  with_tool(() => {
+    expect run_command("steps easy 1 --given {name}").stdout.lines()[..5] == [
+      "No. 1 · easy · Goat horn · 2nd breath given",
+      "",
+      "Given: the 2nd breath goes ABCEGHKMP to the bell.",
+      "",
+      " 1. To melt A's 5 layers, the 1st, 3rd, 4th and 5th breaths must cross it.",
+    ]
+  })
+}
+
+test "a breath that can't be given is named, exits with 2, and makes nothing" with scenarios {
+  set_time_limit(120s)
+  command = each("steps easy 1", "steps easy 1 -o made")
+  name = each("third", "6th", "6TH", "0th", "2th", "3")
+  stderr = "trumpet: can't give {name}: this puzzle's breaths are written 1st to 5th\n"
+  with_tool(() => {
+    expect run_command("{command} --given {name}") == CommandResult { exit_code: 2, stderr }
+    expect read_file("made") is none
   })
 }

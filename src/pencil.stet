@@ -60,7 +60,8 @@ fn read_mark(puzzle: Puzzle, text: Str) -> Mark {
   Mark { turn, finding }
 }
 
-fn read_turn(puzzle: Puzzle, name: Str) -> Int {
+// The name has to be in lower case.
+pub fn read_turn(puzzle: Puzzle, name: Str) -> Int {
   for turn in 0..puzzle.notes.size {
     if ordinal(turn) == name { return turn }
   }

@@ -1,6 +1,7 @@
 // Puts breaths, marks, mistakes and deductions into words.
 import ./chambers { Chambers }
 import ./composer { Composition }
+import ./head_start { HeadStart, steps_from }
 import ./hints { Hint }
 import ./horn { chamber_name }
 import ./mistakes { Mistake, Place }
@@ -62,14 +63,20 @@ fn place_name(place: Place) -> Str {
   }
 }
 
-pub fn caption_of(piece: Composition) -> Text {
-  "No. {piece.number} · {piece.grade} · {piece.horn_name}"
+pub fn caption_of(piece: Composition, given: HeadStart? = none) -> Text {
+  ending = if given is some(start) { " · {ordinal(start.turn)} breath given" } else { "" }
+  "No. {piece.number} · {piece.grade} · {piece.horn_name}{ending}"
 }
 
 // The whole chain of reasoning, a line for each step, so that a stuck player can read just enough.
-pub fn walkthrough(piece: Composition) -> Text {
-  var text = "{caption_of(piece)}\n\n"
-  for index, step in piece.steps {
+pub fn walkthrough(piece: Composition, given: HeadStart? = none) -> Text {
+  var text = "{caption_of(piece, given)}\n\n", steps = piece.steps
+  if given is some(start) {
+    text.add("Given: {breaths([start.turn])} goes {describe(start.breath)}.\n\n")
+    steps = steps_from(piece, start)[1..]
+  }
+
+  for index, step in steps {
     text.add("{"{index + 1}".pad_start(2)}. {with_grade(piece.puzzle, step)}\n")
   }
 
