@@ -56,8 +56,9 @@ None.
 - A mark's letters are one word, which may repeat a letter. Tabs count as spaces, spaces around the
   colon are optional, and a breath has to be spelled properly, so `2th` is refused.
 - A puzzle keeps its grade with a breath given, though the steps that are left may all be easier.
-- A given breath's small horn keeps every letter, and its arrow stops short of its hole's. It doesn't
-  show the ice that the breath met, or any other hole, which would give earlier breaths away.
+- A given breath's small horn keeps every letter, has one arrow, at its way out, and rings its hole.
+  It doesn't show the ice that the breath met, or any other hole, which would give earlier breaths
+  away.
 - There's clear paper between every note, with its dab of paint, and its number.
 - An answer's painting, with its splashes, stays between the heading's rule and the staff.
 - Sheets are A4, and there's no layout for US Letter.

@@ -9,6 +9,7 @@ import ./rules { Breath }
 
 const lake_ice = colors.rgb(122, 184, 214)
 pub const frost = colors.rgb(233, 244, 250)
+const traced_ice = colors.rgb(222, 238, 247)
 pub const wall = colors.rgb(44, 78, 108)
 pub const faint_wall = colors.rgb(128, 152, 172)
 
@@ -275,11 +276,37 @@ pub fn draw_whole_horn(horn: Horn, thickness: [Size], frame: Frame) -> Html {
 // An empty horn to trace one breath in.
 pub fn draw_blank_horn(horn: Horn, frame: Frame) -> Html {
   place = Placement(horn, frame, :small)
-  letters = List.filled_by(horn.size(), chamber => {
-    write(chamber_name(chamber), place.chamber(chamber), :label, pen.smallest_type)
-  })
+  Html.join([
+    place.draw_walls(faint_wall, 0.45),
+    place.draw_arrows(faint_wall, 0.25),
+    place.draw_small_letters(),
+  ])
+}
 
-  Html.join([place.draw_walls(faint_wall, 0.45), place.draw_arrows(faint_wall, 0.25)] + letters)
+fn Placement.draw_small_letters(self) -> Html {
+  Html.join(List.filled_by(@horn.size(), chamber => {
+    write(chamber_name(chamber), @chamber(chamber), :label, pen.smallest_type)
+  }))
+}
+
+// A horn with its breath already traced. The route is a pale band with dark edges, so that it shows
+// in gray without hiding its letters. Its arrow fits between the last of them and a hole's ring.
+pub fn draw_traced_horn(horn: Horn, breath: Breath, frame: Frame) -> Html {
+  place = Placement(horn, frame, :small)
+  r = place.radius
+  course = place.course(breath)
+  (last, end) = (course[course.size - 2], course[course.size - 1])
+  route = polyline(course[..course.size - 1])
+
+  var parts: List<Html> = [
+    place.draw_walls(faint_wall, 0.45),
+    stroke(route, wall, r * 0.98 + 0.6),
+    stroke(route, traced_ice, r * 0.98),
+  ]
+
+  if breath.exit is :hole(_) { parts.push(oval(end, 0.5 * r, 0.5 * r, wall, 0.2)) }
+  parts.push(arrow(last.toward(end, 0.33), last.toward(end, 0.7), ink, 0.35))
+  Html.join(parts + [place.draw_small_letters()])
 }
 
 // One breath's route, over the ice that was left just before it. A hole has a ring for a number.

@@ -17,7 +17,7 @@ type Command =
   // save the sheets, steps and sounds of a few puzzles of each grade
   | book(folder: cli.File, Contents)
   | example(Output)  // draw the rules and a worked example, as SVG
-  | puzzle(grade: Grade, number: Number, Output)  // draw a puzzle sheet, as SVG
+  | puzzle(grade: Grade, number: Number, Start, Output)  // draw a puzzle sheet, as SVG
   | answer(grade: Grade, number: Number, Output)  // paint its answer sheet, as SVG
   | steps(grade: Grade, number: Number, Start, Output)  // explain how to solve it, step by step
   | sound(grade: Grade, number: Number, Output)  // play its solo, as WAV
@@ -45,8 +45,10 @@ fn run(command: Command) {
   match command {
     :book(folder, contents) => save_book(folder.path(), contents.first, contents.count)
     :example(output) => deliver(output, sheets.example_sheet())
-    :puzzle(grade, number, output) =>
-      deliver(output, sheets.puzzle_sheet_of(compose(grade, number)))
+    :puzzle(grade, number, start, output) => {
+      piece = compose(grade, number)
+      deliver(output, sheets.puzzle_sheet_of(piece, start.breath_of(piece)))
+    }
     :answer(grade, number, output) =>
       deliver(output, sheets.answer_sheet_of(compose(grade, number)))
     :steps(grade, number, start, output) => {

@@ -21,6 +21,7 @@ test "each command makes its own thing, for the grade and number that it's given
   (command, expected) = each(
     ("example", sheets.example_sheet().into_bytes()),
     ("puzzle easy 2", sheets.puzzle_sheet_of(piece).into_bytes()),
+    ("puzzle easy 2 --given 4TH", sheets.puzzle_sheet_of(piece, give(piece, "4th")).into_bytes()),
     ("answer easy 2", sheets.answer_sheet_of(piece).into_bytes()),
     ("steps easy 2", wording.walkthrough(piece).into_bytes()),
     ("sound easy 2", sound.record([8, 7, 6, 4, 1])),
@@ -40,6 +41,7 @@ test "a wrong command line exits with 2, and prints nothing" with scenarios {
     "steps easy 0",
     "steps easy 1.5",
     "steps easy 1 --given",
+    "puzzle easy 1 --given",
     "answer easy 1 --given 1st",
     "sound easy 1 --given 1st",
     "hint easy 1 --given 1st",
@@ -102,7 +104,7 @@ test "a given breath is spelled as in a mark, in either case" with scenarios {
 
 test "a breath that can't be given is named, exits with 2, and makes nothing" with scenarios {
   set_time_limit(120s)
-  command = each("steps easy 1", "steps easy 1 -o made")
+  command = each("steps easy 1", "steps easy 1 -o made", "puzzle easy 1", "puzzle easy 1 -o made")
   name = each("third", "6th", "6TH", "0th", "2th", "3")
   stderr = "trumpet: can't give {name}: this puzzle's breaths are written 1st to 5th\n"
   with_tool(() => {

@@ -3,8 +3,11 @@ import colors { Color }
 import markup
 import ./composer { Composition }
 import ./example
+import ./head_start { HeadStart }
 import ./horn { Horn }
-import ./horn_art { Placement, draw_blank_horn, draw_breath, draw_whole_horn, faint_wall }
+import ./horn_art {
+  Placement, draw_blank_horn, draw_breath, draw_traced_horn, draw_whole_horn, faint_wall,
+}
 import ./pen { Frame, Point, page, polyline, soft_ink, stroke, write }
 import ./rules { Breath, Puzzle, melt }
 import ./solver { solve }
@@ -41,10 +44,12 @@ const rules_in_brief: List<Text> = [
   "The final note uses up the last ice. There is one solution, and no need to guess.",
 ]
 
-pub fn puzzle_sheet_of(piece: Composition) -> Text { puzzle_sheet(caption_of(piece), piece.puzzle) }
+pub fn puzzle_sheet_of(piece: Composition, given: HeadStart? = none) -> Text {
+  puzzle_sheet(caption_of(piece, given), piece.puzzle, given)
+}
 
-// This takes the puzzle alone, so that it can't give the answer away.
-fn puzzle_sheet(caption: Str, puzzle: Puzzle) -> Text {
+// This takes just the puzzle and any given breath, so that it can't give the rest away.
+fn puzzle_sheet(caption: Str, puzzle: Puzzle, given: HeadStart? = none) -> Text {
   require puzzle.notes.size <= panel_count
 
   var parts: List<Html> = [
@@ -54,6 +59,12 @@ fn puzzle_sheet(caption: Str, puzzle: Puzzle) -> Text {
   ]
 
   for turn in 0..panel_count {
+    if given is some(start) and start.turn == turn {
+      parts.push(panel_label(route_label(turn, start.breath), panel(turn)))
+      parts.push(draw_traced_horn(puzzle.horn, start.breath, under_label(panel(turn))))
+      continue
+    }
+
     label = if puzzle.notes.get(turn) is some(note) {
       "{ordinal(turn)} breath: {note.with_noun("chamber", "chambers")}"
     } else {
@@ -134,13 +145,16 @@ fn painted_solo(notes: [Size], pigments: [Color], frame: Frame) -> Html {
 fn exact_routes(puzzle: Puzzle, answer: [Breath], pigments: [Color], frames: [Frame]) -> Html {
   var parts = List<Html>(), ice = copy puzzle.thickness
   for turn, breath in answer {
-    label = "{ordinal(turn)}: {route_letters(breath)} to {way_out(breath)}"
-    parts.push(panel_label(label, frames[turn]))
+    parts.push(panel_label(route_label(turn, breath), frames[turn]))
     parts.push(draw_breath(puzzle.horn, ice, breath, pigments[turn], under_label(frames[turn])))
     melt(edit ice, breath)
   }
 
   Html.join(parts)
+}
+
+fn route_label(turn: Int, breath: Breath) -> Text {
+  "{ordinal(turn)}: {route_letters(breath)} to {way_out(breath)}"
 }
 
 fn painting(horn: Horn, answer: [Breath], seed: Int, frame: Frame) -> Html {

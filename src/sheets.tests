@@ -1,9 +1,10 @@
 import colors { Color }
 import /test/printed { printed }
 import ./composer { compose }
+import ./head_start { give }
 import ./horn_art { ice_tint, route_tint }
 import ./helpers { comb, each_piece, piece_of, puzzle_of, solo, stub }
-import ./paper { Paper, Shape, is_at }
+import ./paper { Label, Paper, Shape, is_at }
 import ./pen { Lettering }
 import ./reading { DrawnHorn, DrawnNote, passages_of, read_staff, runs_along }
 
@@ -144,6 +145,10 @@ fn expect_exact_route(paper: Paper, puzzle: Puzzle, answer: [Breath], turn: Int)
     })
   }
 
+  expect_route_label(paper, breath, turn)
+}
+
+fn expect_route_label(paper: Paper, breath: Breath, turn: Int) {
   way_out = if breath.exit is :hole(hole) { "hole {word(letters, hole)}" } else { "the bell" }
   route = breath.chambers.map(at => word(letters, at)).join("")
   expect paper.labels[0].words == "{word(ordinals, turn)}: {route} to {way_out}"
@@ -414,4 +419,115 @@ test "all of a painting is between the heading's rule and the staff" {
 // The story's line of words ends 33.1 mm down.
 test "the example's painting is between its story and its staff" {
   expect_painting_between(example_sheet(), Frame { ..staff_frame, top: 88.0 }, 33.5, 88.0)
+}
+
+// Runs the test once for each breath of each puzzle.
+fn each_head_start() -> (Composition, HeadStart) {
+  piece = each_piece()
+  turn = each(0..piece.answer.size)
+  start = give(piece, word(ordinals, turn))
+  expect start.turn == turn
+  (piece, start)
+}
+
+test "a given breath's small horn shows its own route and way out, and no other hole" {
+  set_time_limit(120s)
+  (piece, start) = each_head_start()
+  (turn, breath) = (start.turn, piece.answer[start.turn])
+  paper = Paper(puzzle_sheet_of(piece, start)).within(panel(turn))
+  drawn = expect_horn(paper, piece.puzzle.horn, at => word(letters, at))
+  expect_route_label(paper, breath, turn)
+
+  bands = paper.shapes.filter(shape => shape.width > drawn.radius / 2.0)
+  expect not bands.is_empty()
+  for band in bands {
+    expect is_at(band.points[0], drawn.mouthpiece())
+    expect band.points[1..].map(stop => drawn.chamber_at(stop) else -1) == breath.chambers
+  }
+
+  // The arrow goes through the wall that the breath left by.
+  [(tail, tip)] = drawn.arrows() else panic("a route has one arrow")
+  last = drawn.chambers[breath.chambers[breath.chambers.size - 1]].center
+  expect exits_of(drawn, breath).any(exit => {
+    runs_along(tail, tip, last, exit)
+      and tail.distance_to(last) < tail.distance_to(exit)
+      and tip.distance_to(exit) < tip.distance_to(last)
+  })
+
+  holes: List<Int> = if breath.exit is :hole(hole) { [hole] } else { [] }
+  expect paper.ovals.map(ring => drawn.chamber_at(ring.center) else -1) == holes
+}
+
+// The middle, sides and corners of the room that a capital takes.
+fn points_of(letter: Label) -> List<Point> {
+  List.filled_by(9, i => {
+    letter.at.moved(F64(i % 3 - 1) * letter.extent.width / 2.0, F64(i / 3 - 1) * 0.37 * letter.size)
+  })
+}
+
+test "a given route and all of its horn's letters are clear in gray" {
+  set_time_limit(120s)
+  (piece, start) = each_head_start()
+  sheet = Paper(puzzle_sheet_of(piece, start))
+  paper = sheet.within(panel(start.turn))
+  white = color_named("#ffffff")
+
+  // It's the band's edges and its arrow that have to show, against the band and the bare paper.
+  [.., edge, band, arrow, barb] = paper.shapes else panic("no route")
+  expect edge.points == band.points and edge.width - band.width >= 0.5
+  expect edge.points[0].x - edge.width / 2.0 >= 10.0
+  for line in [edge, arrow, barb] {
+    for background in [color_named(band.stroke), white] {
+      expect contrast(color_named(line.stroke), background) >= 4.5
+    }
+  }
+
+  // Each letter is on top, and lies wholly on the band or wholly on bare paper.
+  for letter in paper.labels[1..] {
+    expect letter.size >= 2.47 and letter.layer > (sheet.shapes.find(barb) else panic("no barb"))
+    [under] = Set.of(points_of(letter).map(point => {
+      paper.shapes.filter_map(shape => shape.color_at(point)).last() else "#ffffff"
+    })).keys() else panic("a line runs through a letter")
+
+    expect contrast(color_named(letter.color), color_named(under)) >= 7.0
+    for ring in paper.ovals {
+      expect points_of(letter).all(p => (p.distance_to(ring.center) - ring.across).abs() > 0.1)
+    }
+  }
+}
+
+// The lines of the SVG that put a mark anywhere but in this frame.
+fn lines_outside(svg: Str, frame: Frame) -> List<Text> {
+  svg.lines()
+    .filter(line => {
+      marks = Paper(line)
+      marks == Paper {} or marks.within(frame) != marks
+    })
+    .map(line => "{line}")
+}
+
+test "a given breath changes just the caption and its own small horn" {
+  set_time_limit(120s)
+  (piece, start) = each_head_start()
+  caption = "No. {piece.number} · {piece.grade} · {piece.horn_name}"
+  ending = " · {word(ordinals, start.turn)} breath given"
+  sheet = puzzle_sheet_of(piece, start)
+  expect Paper(sheet).labels[1].words == caption + ending
+  expect lines_outside(sheet.replace(ending, ""), panel(start.turn))
+    == lines_outside(puzzle_sheet_of(piece), panel(start.turn))
+}
+
+test "a sheet with a given breath is the same whatever the other breaths and the steps are" {
+  set_time_limit(120s)
+  (piece, start) = each_head_start()
+  expect puzzle_sheet_of(Composition { ..piece, answer: [], steps: [] }, start)
+    == puzzle_sheet_of(piece, start)
+}
+
+// The 1st breath has the longest route, or close to it.
+test "there's room for a given breath's label and caption, whatever the puzzle's number" {
+  piece = Composition { ..each_piece(), number: Int.max_value() }
+  sheet = puzzle_sheet_of(piece, give(piece, "1st"))
+  expect_room_for_words(sheet)
+  expect_legible(sheet)
 }
