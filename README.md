@@ -13,6 +13,7 @@ Build it with `stet build -o trumpet`. Then:
     ./trumpet book spring --from 4 --each 2
     ./trumpet example -o example.svg          # the rules and a worked example: start here
     ./trumpet puzzle medium 12 -o puzzle.svg
+    ./trumpet puzzle medium 12 --given 3rd    # the same, with one breath drawn in
     ./trumpet answer medium 12 -o answer.svg
     ./trumpet steps medium 12                 # the reasoning, a line at a time, and the answer
     ./trumpet hint medium 12 < marks.txt      # one hint from your own marks, if you're stuck
@@ -21,8 +22,8 @@ Build it with `stet build -o trumpet`. Then:
 Open winter/book.html in a browser to print the whole book, answers last. Sheets are A4, and the
 book shrinks them by 7% on US Letter. Without `-o`, a command prints what it makes, and a file
 that's already there is replaced. A hard puzzle usually takes a second or two to compose, and now
-and then fifteen. The exit code is 2 for a wrong command line or a refused mark, and 1 if something
-can't be saved or standard input fails.
+and then fifteen. The exit code is 2 for a wrong command line, a refused mark or a breath that
+can't be given, and 1 if something can't be saved or standard input fails.
 
 A book never has the same puzzle twice. For each grade it takes the numbers in order from `--from`,
 leaves out any whose puzzle it already has, and goes on until it has `--each`. So
@@ -42,6 +43,24 @@ out would take it past the largest, it says so, saves no book.html and exits wit
 | easy | 5 | A chamber is too far for a note, a chamber's layers are all accounted for, or a breath has one route left |
 | medium | 6 | A breath's last two or three routes agree on a chamber, or a squeak shows when a hole was made |
 | hard | 7 | A route leaves no way for another breath, where each has at most four routes left |
+
+## Starting with one breath given
+
+To show a newcomer what a finished breath looks like, add `--given BREATH` to `puzzle` or `steps`.
+Spell the breath as in a mark, in either case. `puzzle medium 7 --given 3rd` draws that breath's
+route in its small horn, labels it `3rd: ABDFHKNM to hole J`, and says so in the caption. It's the
+same puzzle, so the usual answer sheet fits. `steps` then starts from that breath:
+
+    $ ./trumpet steps medium 7 --given 3rd
+    No. 7 · medium · Ram's horn · 3rd breath given
+
+    Given: the 3rd breath goes ABDFHKNM to hole J.
+
+     1. To melt A's 6 layers, the 1st, 2nd, 4th, 5th and 6th breaths must cross it.
+
+The steps go on as `hint` would from that one settled mark, and end by listing every breath. A breath
+that can't be given, such as `third`, or `7th` in a puzzle of six notes, is refused, and nothing is
+printed or saved.
 
 ## Hints
 
@@ -101,6 +120,11 @@ stop and draw nothing for that puzzle. That they always pass is only tested.
 - It gives at least one mark, and each is right and new to you. That they're the marks which the
   step speaks of is only tested.
 
+**Checked whenever `steps` starts from a given breath, in the same way.**
+
+- Each step follows from the sheet, that breath and the steps before it, none is harder than the
+  puzzle's grade, and together they leave one route for each breath.
+
 **Proved.**
 
 - Those deductions never rule out a solution, of any puzzle, so they can't pick one of two.
@@ -115,6 +139,8 @@ stop and draw nothing for that puzzle. That they always pass is only tested.
 - A hint blames a line just when one is mistaken, and then blames the first. It says `Solved.` just
   when none is and every breath is settled. The definition is `is_right` in src/mistakes.stet.
   Reading and numbering your lines, and the reason that's given for a mistake, are only tested.
+- A given breath is the answer's own for its turn, way out and all. That it's the turn which you
+  named, and how it's drawn and worded, are only tested.
 
 The proofs stop at the puzzle, the steps and the marks in memory. They take as given which hexagons
 touch, and they don't cover the worked example, which is made by hand. All of that is tested.
@@ -136,7 +162,10 @@ touch, and they don't cover the worked example, which is made by hand. All of th
   go by the widths of DejaVu, which is a wide one.
 - The example's advice names each kind of step, under its grade.
 - A puzzle sheet is a page of A4 with the rules on it, and its walls show in gray. It doesn't depend
-  on the answer or the steps.
+  on the answer or the steps, apart from a breath that's given.
+- A given breath changes just the caption and its own small horn, where the route and every letter
+  stand out in gray. Its steps are the hints from that one settled mark, less the closing ones. Both
+  are tried for every breath of the 53 pinned puzzles.
 - `steps` prints every step, in order, with all the breaths, chambers and routes that it's about.
 - From no marks, the hints go through `steps` in order. From scattered right marks, pasting in each
   hint's marks ends at `Solved.` Both are tried on the 53 pinned puzzles.
@@ -151,6 +180,7 @@ touch, and they don't cover the worked example, which is made by hand. All of th
 - **Checking the steps:** deductions defines them, and soundness proves them safe. referee checks
   that the solver's steps follow, and grading that easier ones wouldn't do.
 - **Hints:** pencil reads the marks, mistakes judges them, and hints asks the solver for a step.
+- **A given breath:** head_start picks it, and has the solver and the referee start from it.
 - **Composing:** composer grows a draft backward from the last note, inside one of the molds.
 - **Choosing a book's puzzles:** selection leaves out those that sameness finds to be repeats.
 - **Output:** sheets lays out horn_art, staff and watercolor, which draw with pen. The rest are

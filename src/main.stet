@@ -12,7 +12,8 @@ import ./sound
 import ./wording
 
 // Makes printable logic puzzles about a solo that melts an ice trumpet. GRADE is easy, medium or
-// hard, NUMBER is any number from 1 up, and the same two always give the same puzzle.
+// hard, NUMBER is any number from 1 up, and the same two always give the same puzzle. To start
+// with one breath finished, such as the 3rd, add --given BREATH to puzzle or steps.
 type Command =
   // save the sheets, steps and sounds of a few puzzles of each grade
   | book(folder: cli.File, Contents)

@@ -7,6 +7,14 @@ test "the tool explains itself" with scenarios {
   with_tool(() => { expect run_command("--help").stdout.contains("ice trumpet") })
 }
 
+test "the help shows --given, for just the commands that take it" with scenarios {
+  command = each("", "puzzle", "steps", "answer", "sound", "hint", "example", "book")
+  with_tool(() => {
+    expect run_command("{command} --help".trim()).stdout.contains("--given BREATH")
+      == (command is "" | "puzzle" | "steps")
+  })
+}
+
 test "what it makes is printed, or saved if there's a file to save it in" with scenarios {
   with_tool(() => {
     printed = run_command("steps easy 1")
