@@ -123,7 +123,7 @@ stop and draw nothing for that puzzle. That they always pass is only tested.
 **Checked whenever `steps` starts from a given breath, in the same way.**
 
 - Each step follows from the sheet, that breath and the steps before it, none is harder than the
-  puzzle's grade, and together they leave one route for each breath.
+  puzzle's grade, and together they leave one route for each breath, which is the answer's.
 
 **Proved.**
 

@@ -1,10 +1,11 @@
 // Starts a player off with one breath of the answer.
 import ./composer { Composition }
-import ./deductions { works_out_from }
+import ./deductions { is_left, works_out_from }
 import ./pencil { Mark, read_turn }
 import ./referee { needs_no_guess }
-import ./rules { Breath }
+import ./rules { Breath, solves }
 import ./solver { Step, solve }
+import ./soundness { given_breath_is_safe }
 import ./wording { ordinal }
 
 pub data HeadStart { turn: Int, breath: Breath }
@@ -35,10 +36,21 @@ pub fn steps_from(piece: Composition, start: HeadStart) -> List<Step> {
     and mark.finding == :settled(start.breath)
   claim works_out_from(piece.puzzle, result, piece.grade, given_count: 1)
 
+  // The one route that each breath is left with is the one on the answer sheet.
+  claim if solves(piece.puzzle, piece.answer) and piece.answer.get(start.turn) == start.breath {
+    every turn, breath in piece.answer { is_left(piece.puzzle, result, turn, breath) }
+  }
+
   settled = Step.given(Mark { turn: start.turn, finding: :settled(start.breath) })
   steps = solve(piece.puzzle, piece.grade, [settled]).steps
   if not needs_no_guess(piece.puzzle, steps, piece.grade, given_count: 1) {
     panic("the solver made a leap from the given breath")
+  }
+
+  proof {
+    if solves(piece.puzzle, piece.answer) and piece.answer.get(start.turn) == start.breath {
+      given_breath_is_safe(piece.puzzle, steps, piece.answer)
+    }
   }
 
   steps

@@ -31,6 +31,24 @@ pub proof fn steps_never_choose(
   no_solution_is_ruled_out(puzzle, steps, b)
 }
 
+// Nor is a solution ruled out by starting from one of its own breaths.
+pub proof fn given_breath_is_safe(puzzle: Puzzle, steps: [Step], solution: [Breath]) {
+  require solves(puzzle, solution)
+  require steps is [:given(mark), ..]
+    and solution.get(mark.turn) is some(own)
+    and mark.finding == :settled(own)
+  require every at, step in steps {
+    if at > 0 { follows(puzzle, steps[..at], step) }
+  }
+
+  claim every turn, breath in solution { is_left(puzzle, steps, turn, breath) }
+
+  prove is_true(puzzle, steps[0], solution)
+
+  chain_is_true(puzzle, steps, solution, steps.size)
+  stays_left(puzzle, steps, solution)
+}
+
 spec fn is_true(puzzle: Puzzle, step: Step, solution: [Breath]) -> Bool {
   every turn, breath in solution {
     not strikes(step, turn, breath) and every chamber in 0..puzzle.horn.size() {
@@ -49,12 +67,17 @@ spec fn agrees(puzzle: Puzzle, earlier: [Step], solution: [Breath]) -> Bool {
 
 proof fn chain_is_true(puzzle: Puzzle, steps: [Step], solution: [Breath], count: Int) {
   require solves(puzzle, solution), 0 <= count <= steps.size
-  require every at, step in steps { follows(puzzle, steps[..at], step) }
+  require every at, step in steps {
+    follows(puzzle, steps[..at], step) or is_true(puzzle, step, solution)
+  }
+
   claim agrees(puzzle, steps[..count], solution)
 
   if count > 0 {
     chain_is_true(puzzle, steps, solution, count - 1)
-    step_is_true(puzzle, steps[..count - 1], solution, steps[count - 1])
+    if not is_true(puzzle, steps[count - 1], solution) {
+      step_is_true(puzzle, steps[..count - 1], solution, steps[count - 1])
+    }
   }
 }
 
