@@ -43,8 +43,6 @@ pub proof fn given_breath_is_safe(puzzle: Puzzle, steps: [Step], solution: [Brea
 
   claim every turn, breath in solution { is_left(puzzle, steps, turn, breath) }
 
-  prove is_true(puzzle, steps[0], solution)
-
   chain_is_true(puzzle, steps, solution, steps.size)
   stays_left(puzzle, steps, solution)
 }
