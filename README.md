@@ -114,36 +114,35 @@ stop and draw nothing for that puzzle. That they always pass is only tested.
   the puzzle, in any order. The deductions are those in the table, which `follows` in
   src/deductions.stet spells out. A person may see a shortcut that isn't among them.
 
-**Checked for every hint, in the same way.**
+**Checked for every hint that gives a step, in the same way.**
 
-- Its step follows from the sheet and your marks, and is no harder than the puzzle's grade.
+- The step follows from the sheet and your marks, and is no harder than the puzzle's grade.
 - It gives at least one mark, and each is right and new to you. That they're the marks which the
   step speaks of is only tested.
 
 **Checked whenever `steps` starts from a given breath, in the same way.**
 
-- Each step follows from the sheet, that breath and the steps before it, none is harder than the
-  puzzle's grade, and together they leave one route for each breath, which is the answer's.
+- Each step follows from the sheet, that breath and the steps before it, and is no harder than the
+  puzzle's grade. The steps leave one route for each breath, and it's the answer's.
 
 **Proved.**
 
-- Those deductions never rule out a solution, of any puzzle, so they can't pick one of two.
+- The table's deductions never rule out a solution, so none of them is a guess in disguise.
 - A composed tune has the table's number of notes, of 1 to 13 chambers each. Each note is higher
   than the one two before it, and the last is the highest.
-- A note that travels farther is more steps down the scale. Where it's drawn and how it sounds are
-  only tested.
+- A note that crosses more chambers is lower on the scale.
 - For each grade, a finished book chooses as many puzzles as you asked for, and no two are the same.
   Each is the puzzle that its number gives alone, and a number is skipped only if one of them is the
-  same as its puzzle. The definition is `are_same` in src/sameness.stet. Which files are saved, and
-  what's printed about them, are only tested.
-- A hint blames a line just when one is mistaken, and then blames the first. It says `Solved.` just
-  when none is and every breath is settled. The definition is `is_right` in src/mistakes.stet.
-  Reading and numbering your lines, and the reason that's given for a mistake, are only tested.
-- A given breath is the answer's own for its turn, way out and all. That it's the turn which you
-  named, and how it's drawn and worded, are only tested.
+  same as its puzzle. The definition is `are_same` in src/sameness.stet.
+- If any of your marks is mistaken, a hint blames the first of them, and it never blames a right one.
+  It says `Solved.` exactly when all are right and every breath is settled. The definition is
+  `is_right` in src/mistakes.stet. The reason that it gives for a mistake is only tested.
+- A given route is the one that the answer has for that breath, including its way out.
 
-The proofs stop at the puzzle, the steps and the marks in memory. They take as given which hexagons
-touch, and they don't cover the worked example, which is made by hand. All of that is tested.
+None of these checks and proofs covers what goes in or comes out. So these jobs are only tested:
+reading and numbering your lines, reading or refusing the breath after `--given`, and all drawing,
+wording, sound and saving. Which hexagons touch is only tested too, and so is the worked example,
+which is made by hand.
 
 **Only tested.**
 
