@@ -7,6 +7,8 @@ import ./helpers { comb, each_piece, piece_of, puzzle_of, solo, stub }
 import ./paper { Label, Paper, Shape, is_at }
 import ./pen { Lettering }
 import ./reading { DrawnHorn, DrawnNote, passages_of, read_staff, runs_along }
+import ./solver { Grade }
+import ./wording
 
 fn gray(color: Color) -> F64 {
   light = [color.red(), color.green(), color.blue()].map(c => colors.srgb_to_linear(F64(c) / 255.0))
@@ -530,4 +532,18 @@ test "there's room for a given breath's label and caption, whatever the puzzle's
   sheet = puzzle_sheet_of(piece, give(piece, "1st"))
   expect_room_for_words(sheet)
   expect_legible(sheet)
+}
+
+test "a caption says which grade is left, where the given breath leaves an easier puzzle" {
+  (grade, name, caption) = each(
+    (Grade.hard, "5th", "No. 7 · hard · Trumpet · easy with the 5th breath given"),
+    (Grade.hard, "6th", "No. 7 · hard · Trumpet · medium with the 6th breath given"),
+    (Grade.hard, "3rd", "No. 7 · hard · Trumpet · 3rd breath given"),
+    (Grade.medium, "4th", "No. 7 · medium · Ram's horn · easy with the 4th breath given"),
+    (Grade.medium, "3rd", "No. 7 · medium · Ram's horn · 3rd breath given"),
+  )
+  piece = piece_of(printed(grade, 7))
+  start = give(piece, name)
+  expect Paper(puzzle_sheet_of(piece, start)).labels[1].words == caption
+  expect wording.walkthrough(piece, start).lines()[0] == caption
 }

@@ -190,6 +190,11 @@ grep -q '>3rd: ABDFHKNM to hole J<' printed
 test ! -s printed
 grep -q '>5th: ABDC to hole F<' p.svg
 
+# Where the given breath leaves an easier puzzle, the sheet says which grade is left.
+"$PROGRAM" puzzle hard 7 --given 5th -o p.svg > printed
+test ! -s printed
+grep -q '>No. 7 · hard · Trumpet · easy with the 5th breath given<' p.svg
+
 # A refusal leaves a sheet that's already there alone.
 cp p.svg before.svg
 code=0
