@@ -4,11 +4,19 @@ import ./deductions { is_left, works_out_from }
 import ./pencil { Mark, read_turn }
 import ./referee { needs_no_guess }
 import ./rules { Breath, solves }
-import ./solver { Step, solve }
+import ./solver { Grade, Step, solve }
 import ./soundness { given_breath_is_safe }
 import ./wording { ordinal }
 
-pub data HeadStart { turn: Int, breath: Breath }
+// Only this module can make one, so its grade and steps have always been checked.
+pub type HeadStart {
+  pub readonly turn: Int,
+  pub readonly breath: Breath,
+  // The grade of the puzzle that's left.
+  pub readonly grade: Grade,
+  // The given breath, as a settled mark, and then the deductions that finish the puzzle from there.
+  pub readonly steps: List<Step>,
+}
 
 pub data NoSuchBreath { name: Text, note_count: Size }
 
@@ -26,32 +34,44 @@ pub fn give(piece: Composition, name: Str) -> HeadStart {
     fail NoSuchBreath { name, note_count: piece.puzzle.notes.size }
   }
 
-  HeadStart { turn, breath: piece.answer[turn] }
+  HeadStart(piece, turn)
 }
 
-// The given breath, as a settled mark, and then the deductions that finish the puzzle from there.
-pub fn steps_from(piece: Composition, start: HeadStart) -> List<Step> {
-  claim result is [:given(mark), ..]
-    and mark.turn == start.turn
-    and mark.finding == :settled(start.breath)
-  claim works_out_from(piece.puzzle, result, piece.grade, given_count: 1)
+pub fn HeadStart.new(piece: Composition, turn: Int) -> HeadStart {
+  require 0 <= turn < piece.answer.size
+  claim result.turn == turn and result.breath == piece.answer[turn]
+  claim result.steps is [:given(mark), ..]
+    and mark.turn == turn
+    and mark.finding == :settled(result.breath)
 
-  // The one route that each breath is left with is the one on the answer sheet.
-  claim if solves(piece.puzzle, piece.answer) and piece.answer.get(start.turn) == start.breath {
-    every turn, breath in piece.answer { is_left(piece.puzzle, result, turn, breath) }
+  // No step is harder than the grade that's left, and no easier steps finish from the same breath.
+  claim Int(result.grade) <= Int(piece.grade)
+  claim works_out_from(piece.puzzle, result.steps, result.grade, given_count: 1)
+  claim every easier: Grade {
+    every other: List<Step> {
+      if Int(easier) < Int(result.grade) and other.first() == result.steps.first() {
+        not works_out_from(piece.puzzle, other, easier, given_count: 1)
+      }
+    }
   }
 
-  settled = Step.given(Mark { turn: start.turn, finding: :settled(start.breath) })
+  // The one route that each breath is left with is the one on the answer sheet.
+  claim if solves(piece.puzzle, piece.answer) {
+    every at, breath in piece.answer { is_left(piece.puzzle, result.steps, at, breath) }
+  }
+
+  breath = piece.answer[turn]
+  settled = Step.given(Mark { turn, finding: :settled(breath) })
   steps = solve(piece.puzzle, piece.grade, [settled]).steps
   if not needs_no_guess(piece.puzzle, steps, piece.grade, given_count: 1) {
     panic("the solver made a leap from the given breath")
   }
 
   proof {
-    if solves(piece.puzzle, piece.answer) and piece.answer.get(start.turn) == start.breath {
+    if solves(piece.puzzle, piece.answer) {
       given_breath_is_safe(piece.puzzle, steps, piece.answer)
     }
   }
 
-  steps
+  HeadStart { turn, breath, grade: piece.grade, steps }
 }

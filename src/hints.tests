@@ -151,7 +151,7 @@ test "a given breath's steps are the hints from that settled mark, less the clos
   piece = each_piece()
   turn = each(0..piece.answer.size)
   breath = piece.answer[turn]
-  text = walkthrough(piece, HeadStart { turn, breath })
+  text = walkthrough(piece, HeadStart(piece, turn))
   [_, _, numbered, ending] = text.split_text("\n\n").list() else panic("not four parts")
   steps = numbered.lines().map(line => "{line[4..]}")
   var closing = List<Text>()

@@ -45,11 +45,15 @@ const rules_in_brief: List<Text> = [
 ]
 
 pub fn puzzle_sheet_of(piece: Composition, given: HeadStart? = none) -> Text {
-  puzzle_sheet(caption_of(piece, given), piece.puzzle, given)
+  puzzle_sheet(
+    caption_of(piece, given),
+    piece.puzzle,
+    given.map(start => (start.turn, start.breath)),
+  )
 }
 
 // This takes just the puzzle and any given breath, so that it can't give the rest away.
-fn puzzle_sheet(caption: Str, puzzle: Puzzle, given: HeadStart? = none) -> Text {
+fn puzzle_sheet(caption: Str, puzzle: Puzzle, given: (Int, Breath)? = none) -> Text {
   require puzzle.notes.size <= panel_count
 
   var parts: List<Html> = [
@@ -59,9 +63,9 @@ fn puzzle_sheet(caption: Str, puzzle: Puzzle, given: HeadStart? = none) -> Text 
   ]
 
   for turn in 0..panel_count {
-    if given is some(start) and start.turn == turn {
-      parts.push(panel_label(route_label(turn, start.breath), panel(turn)))
-      parts.push(draw_traced_horn(puzzle.horn, start.breath, under_label(panel(turn))))
+    if given is some((given_turn, breath)) and given_turn == turn {
+      parts.push(panel_label(route_label(turn, breath), panel(turn)))
+      parts.push(draw_traced_horn(puzzle.horn, breath, under_label(panel(turn))))
       continue
     }
 

@@ -3,11 +3,11 @@ import /test/printed { printed }
 import ./composer { compose }
 import ./head_start { give }
 import ./horn_art { ice_tint, route_tint }
-import ./helpers { comb, each_piece, piece_of, puzzle_of, solo, stub }
+import ./helpers { comb, each_piece, given, piece_of, puzzle_of, solo, stub }
 import ./paper { Label, Paper, Shape, is_at }
 import ./pen { Lettering }
 import ./reading { DrawnHorn, DrawnNote, passages_of, read_staff, runs_along }
-import ./solver { Grade }
+import ./solver { Grade, solve }
 import ./wording
 
 fn gray(color: Color) -> F64 {
@@ -546,4 +546,19 @@ test "a caption says which grade is left, where the given breath leaves an easie
   start = give(piece, name)
   expect Paper(puzzle_sheet_of(piece, start)).labels[1].words == caption
   expect wording.walkthrough(piece, start).lines()[0] == caption
+}
+
+test "a caption's last grade is the easiest that finishes the puzzle from what's on its sheet" {
+  set_time_limit(120s)
+  (piece, start) = each_head_start()
+  caption = Paper(puzzle_sheet_of(piece, start)).labels[1].words
+  grades = caption.words().filter_map(name => Grade.from_name(name))
+  mark = given(piece.puzzle, route_label(start.turn, piece.answer[start.turn]))
+  needed = Grade.all.first_where(limit => solve(piece.puzzle, limit, mark).answer == piece.answer)
+  expect grades.first() == piece.grade and grades.last() == needed
+
+  // The steps have the same caption, and the hardest of them is marked with that grade.
+  text = wording.walkthrough(piece, start)
+  expect text.lines()[0] == caption
+  expect (Grade.all.last_where(grade => text.contains(". ({grade}) ")) else :easy) == needed
 }

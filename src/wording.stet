@@ -1,7 +1,7 @@
 // Puts breaths, marks, mistakes and deductions into words.
 import ./chambers { Chambers }
 import ./composer { Composition }
-import ./head_start { HeadStart, steps_from }
+import ./head_start { HeadStart }
 import ./hints { Hint }
 import ./horn { chamber_name }
 import ./mistakes { Mistake, Place }
@@ -70,10 +70,10 @@ pub fn caption_of(piece: Composition, given: HeadStart? = none) -> Text {
 
 // The whole chain of reasoning, a line for each step, so that a stuck player can read just enough.
 pub fn walkthrough(piece: Composition, given: HeadStart? = none) -> Text {
-  var text = "{caption_of(piece, given)}\n\n", steps = piece.steps
+  var text = "{caption_of(piece, given)}\n\n", steps = piece.steps[..]
   if given is some(start) {
     text.add("Given: {breaths([start.turn])} goes {describe(start.breath)}.\n\n")
-    steps = steps_from(piece, start)[1..]
+    steps = start.steps[1..]
   }
 
   for index, step in steps {
