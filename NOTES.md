@@ -7,12 +7,13 @@ None.
 1. The answer obeys the rules on the sheet, and its final note uses up the last ice.
 2. My puzzle has exactly one solution, down to the order of the chambers and the way out.
 3. I never have to guess: each step follows from the sheet and the steps before it.
-4. The grade is that of the hardest deduction that I need, no more and no less.
+4. A caption's last grade is that of the hardest deduction that I need from what's on that sheet: no
+   step is harder, and easier deductions can't finish it in any order.
 5. The tune climbs, and a lower note always travels farther.
 6. I can read every number in gray print, and the puzzle sheet gives nothing away but a breath that
    I asked for.
 7. The same grade and number always give the same puzzle, so an answer printed later still fits.
-   That holds in a book or alone.
+   That holds in a book or alone, and with or without a given breath.
 8. A finished book has as many puzzles of each grade as I asked for, and no two are the same.
 9. A number is left out of a book only if that book already has its puzzle.
 10. A mistaken line never earns a step or `Solved.`, and a right one is never blamed.
@@ -55,7 +56,6 @@ None.
 - A false `crosses` or `misses` is blamed for its first wrong letter, in my order.
 - A mark's letters are one word, which may repeat a letter. Tabs count as spaces, spaces around the
   colon are optional, and a breath has to be spelled properly, so `2th` is refused.
-- A puzzle keeps its grade with a breath given, though the steps that are left may all be easier.
 - A given breath's small horn keeps every letter, has one arrow, at its way out, and rings its hole.
   It doesn't show the ice that the breath met, or any other hole, which would give earlier breaths
   away.

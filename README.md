@@ -62,6 +62,11 @@ The steps go on as `hint` would from that one settled mark, and end by listing e
 that can't be given, such as `third`, or `7th` in a puzzle of six notes, is refused, and nothing is
 printed or saved.
 
+A given breath may leave an easier puzzle. Then the caption says which grade is left, on the sheet
+and in `steps`. Its first grade is still the one that finds the answer sheet:
+
+    No. 7 · hard · Trumpet · easy with the 5th breath given
+
 ## Hints
 
 Write your pencil marks in a file, one on a line, in any order and in either case:
@@ -120,10 +125,13 @@ stop and draw nothing for that puzzle. That they always pass is only tested.
 - It gives at least one mark, and each is right and new to you. That they're the marks which the
   step speaks of is only tested.
 
-**Checked whenever `steps` starts from a given breath, in the same way.**
+**Checked whenever a breath is given, for a sheet or for `steps`, in the same way.**
 
-- Each step follows from the sheet, that breath and the steps before it, and is no harder than the
-  puzzle's grade. The steps leave one route for each breath, and it's the answer's.
+- Each step follows from the sheet, that breath and the steps before it. The steps leave one route
+  for each breath, and it's the answer's.
+- The grade that's left is right, and is no harder than the puzzle's. No step is harder than it, and
+  the deductions of an easier grade can't finish from that breath, in any order. That the caption
+  shows this grade is only tested.
 
 **Proved.**
 
@@ -179,7 +187,7 @@ which is made by hand.
 - **Checking the steps:** deductions defines them, and soundness proves them safe. referee checks
   that the solver's steps follow, and grading that easier ones wouldn't do.
 - **Hints:** pencil reads the marks, mistakes judges them, and hints asks the solver for a step.
-- **A given breath:** head_start picks it, and has the solver and the referee start from it.
+- **A given breath:** head_start picks it, and has the solver, referee and grading start from it.
 - **Composing:** composer grows a draft backward from the last note, inside one of the molds.
 - **Choosing a book's puzzles:** selection leaves out those that sameness finds to be repeats.
 - **Output:** sheets lays out horn_art, staff and watercolor, which draw with pen. The rest are

@@ -1,3 +1,4 @@
+import ./head_start { HeadStart }
 import ./helpers { each_piece }
 
 test "accepts a printed puzzle's grade, and refuses a harder one" {
@@ -20,5 +21,17 @@ test "refuses a grade that comes from taking a harder step while an easier one i
       piece.steps[..taken] + [piece.steps[first]],
       piece.grade,
     )
+  }
+}
+
+test "from a given breath, refuses any grade that's harder than the one that's left" {
+  set_time_limit(120s)
+  piece = each_piece()
+  start = HeadStart(piece, each(0..piece.answer.size))
+
+  // The whole puzzle's steps still follow, but their hardest may no longer be needed.
+  steps = each(start.steps, start.steps[..1] + piece.steps)
+  for harder in Grade.all[Int(start.grade) + 1..] {
+    expect not needs_its_grade(piece.puzzle, steps, harder, given_count: 1)
   }
 }

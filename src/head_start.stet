@@ -1,6 +1,7 @@
 // Starts a player off with one breath of the answer.
 import ./composer { Composition }
 import ./deductions { is_left, works_out_from }
+import ./grading { needs_its_grade }
 import ./pencil { Mark, read_turn }
 import ./referee { needs_no_guess }
 import ./rules { Breath, solves }
@@ -62,9 +63,15 @@ pub fn HeadStart.new(piece: Composition, turn: Int) -> HeadStart {
 
   breath = piece.answer[turn]
   settled = Step.given(Mark { turn, finding: :settled(breath) })
-  steps = solve(piece.puzzle, piece.grade, [settled]).steps
-  if not needs_no_guess(piece.puzzle, steps, piece.grade, given_count: 1) {
+  attempt = solve(piece.puzzle, piece.grade, [settled])
+  (steps, grade) = (attempt.steps, attempt.grade())
+  if Int(grade) > Int(piece.grade)
+      or not needs_no_guess(piece.puzzle, steps, grade, given_count: 1) {
     panic("the solver made a leap from the given breath")
+  }
+
+  if not needs_its_grade(piece.puzzle, steps, grade, given_count: 1) {
+    panic("the solver missed an easier step from the given breath")
   }
 
   proof {
@@ -73,5 +80,5 @@ pub fn HeadStart.new(piece: Composition, turn: Int) -> HeadStart {
     }
   }
 
-  HeadStart { turn, breath, grade: piece.grade, steps }
+  HeadStart { turn, breath, grade, steps }
 }

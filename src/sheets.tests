@@ -4,6 +4,7 @@ import ./composer { compose }
 import ./head_start { give }
 import ./horn_art { ice_tint, route_tint }
 import ./helpers { comb, each_piece, given, piece_of, puzzle_of, solo, stub }
+import ./molds { molds_for }
 import ./paper { Label, Paper, Shape, is_at }
 import ./pen { Lettering }
 import ./reading { DrawnHorn, DrawnNote, passages_of, read_staff, runs_along }
@@ -512,7 +513,8 @@ test "a given breath changes just the caption and its own small horn" {
   set_time_limit(120s)
   (piece, start) = each_head_start()
   caption = "No. {piece.number} · {piece.grade} · {piece.horn_name}"
-  ending = " · {word(ordinals, start.turn)} breath given"
+  grade_left = if start.grade == piece.grade { "" } else { "{start.grade} with the " }
+  ending = " · {grade_left}{word(ordinals, start.turn)} breath given"
   sheet = puzzle_sheet_of(piece, start)
   expect Paper(sheet).labels[1].words == caption + ending
   expect lines_outside(sheet.replace(ending, ""), panel(start.turn))
@@ -532,6 +534,13 @@ test "there's room for a given breath's label and caption, whatever the puzzle's
   sheet = puzzle_sheet_of(piece, give(piece, "1st"))
   expect_room_for_words(sheet)
   expect_legible(sheet)
+}
+
+test "there's room for the longest caption with a grade that's left, on any horn" {
+  (grade, grade_left) = each((Grade.hard, Grade.medium), (Grade.medium, Grade.easy))
+  horn_name = each(molds_for(grade)).name
+  caption = "No. {Int.max_value()} · {grade} · {horn_name} · {grade_left} with the 2nd breath given"
+  expect_room_for_words(puzzle_sheet(caption, printed(grade, 7).puzzle))
 }
 
 test "a caption says which grade is left, where the given breath leaves an easier puzzle" {

@@ -64,7 +64,12 @@ fn place_name(place: Place) -> Str {
 }
 
 pub fn caption_of(piece: Composition, given: HeadStart? = none) -> Text {
-  ending = if given is some(start) { " · {ordinal(start.turn)} breath given" } else { "" }
+  ending: Text = match given {
+    none => ""
+    some(start) if start.grade == piece.grade => " · {ordinal(start.turn)} breath given"
+    some(start) => " · {start.grade} with {breaths([start.turn])} given"
+  }
+
   "No. {piece.number} · {piece.grade} · {piece.horn_name}{ending}"
 }
 
