@@ -75,6 +75,41 @@ test "a hard step names its places, and strikes a route" {
     """
 }
 
+test "\"anything but\" leaves out the chambers that are marked as missed" {
+  marks = """
+    1st: crosses A
+    2nd: crosses A
+    3rd: crosses A
+    4th: crosses A
+    5th: crosses A
+    6th: crosses A
+    6th: misses FHK
+    """
+  expect ask_medium_7(marks) == """
+    With a note of 1, the 6th breath can't get to anything but A and out again.
+    6th: misses BCDEGJLMNPQRST
+
+    """
+}
+
+test "it does so even for one that the breath could otherwise get to" {
+  marks = """
+    1st: crosses AB
+    2nd: crosses AB
+    3rd: crosses AB
+    4th: crosses AB
+    5th: crosses AB
+    6th: crosses AB
+    7th: A to hole B
+    6th: misses DX
+    """
+  expect ask(piece_of(printed(:hard, 7)), marks) == """
+    With a note of 4, the 6th breath can't get to anything but A, B, C, E, G, H or L and out again.
+    6th: misses FJKMNPQRSTUVW
+
+    """
+}
+
 test "only the first mistaken line is pointed out" {
   marks = "1st: crosses AB\n\n  2ND:  crosses abgd \n5th: ABD to hole F\n"
   expect ask_medium_7(marks) == "Line 3 is wrong about G.\n"
