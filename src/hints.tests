@@ -3,7 +3,8 @@ import /test/printed { printed }
 import ./chambers { Chambers }
 import ./head_start { HeadStart }
 import ./helpers { each_piece, given, piece_of }
-import ./pencil { Finding, read_marks }
+import ./horn { chamber_name }
+import ./pencil { Finding, read_marks, read_turn }
 import ./routes { routes_of_length }
 import ./solver { Grade }
 import ./wording { walkthrough, write_hint, write_mark }
@@ -150,7 +151,31 @@ test "settling every breath solves it" {
   expect ask_medium_7(marks) == "Solved.\n"
 }
 
-// Pastes in each hint's marks until the puzzle is solved, and returns the hints' sentences.
+// The letters that a player with these marks hasn't crossed out for this breath.
+fn letters_left(puzzle: Puzzle, marks: [Text], turn: Int) -> List<Text> {
+  var left = numbers_below(puzzle.horn.size())
+  for line in read_marks(puzzle, marks.join("\n")) {
+    if line.mark.turn != turn { continue }
+    match line.mark.finding {
+      :misses(chambers) => left.retain(chamber => not chambers.has(chamber))
+      :settled(breath) => left.retain(chamber => breath.chambers.has(chamber))
+      :crosses(_) | :struck(_) => {}
+    }
+  }
+
+  left.map(chamber => "{chamber_name(chamber)}")
+}
+
+// `marks` include the sentence's own.
+fn expect_exceptions_are_left(puzzle: Puzzle, sentence: Str, marks: [Text]) {
+  (subject, some(rest)) = sentence.cut_text(" breath can't get to anything but ") else return
+  turn = read_turn(puzzle, subject.words().last() else panic("no breath is named"))
+  named = rest.trim_suffix(" and out again.").replace(" or ", ", ")
+  expect named == letters_left(puzzle, marks, turn).join(", ")
+}
+
+// Pastes in each hint's marks until the puzzle is solved, and returns the hints' sentences. Each
+// "anything but" has to name just the chambers that its breath may still cross.
 fn play(piece: Composition, start: [Text]) -> List<Text> {
   var marks = copy start, sentences = List<Text>()
   loop {
@@ -165,6 +190,8 @@ fn play(piece: Composition, start: [Text]) -> List<Text> {
       expect not marks.has(line)
       marks.push(line)
     }
+
+    expect_exceptions_are_left(piece.puzzle, lines[0], marks)
   }
 }
 
