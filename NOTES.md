@@ -23,6 +23,8 @@ None.
 13. A given route, drawn or named, is that breath's own, so the usual answer sheet still fits.
 14. With a breath given, each step follows from the sheet, that breath and the steps before it, and
     together they leave one route for each breath.
+15. A step that says "anything but" names exactly the chambers that its breath may still cross after
+    that step.
 
 ## Other rules
 - The hole that a breath escapes by doesn't count in its note. Nor do the mouthpiece and the bell.
@@ -38,6 +40,8 @@ None.
 - A note of one chamber is high A, and each further chamber is one white key lower, down to middle C.
 - A horn starts with no holes, and has at most 24 chambers, lettered without I and O.
 - No two breaths of a solo cross the same chambers in the same order.
+- A step says "anything but" if the chambers that it newly rules out outnumber all the others, even
+  those that were already ruled out, by more than two.
 - A step sums up two routes with "Either way,", and three with "In each case,".
 - A hard step names a chamber for each route that it lists: the first, alphabetically, that this
   route and the struck one would melt too much or too little whatever the rest do, or that the later

@@ -174,6 +174,8 @@ which is made by hand.
   stand out in gray. Its steps are the hints from that one settled mark, less the closing ones. Both
   are tried for every breath of the 53 pinned puzzles.
 - `steps` prints every step, in order, with all the breaths, chambers and routes that it's about.
+- A step that says "anything but" names just the chambers that its breath may still cross, in `steps`
+  and in a hint.
 - From no marks, the hints go through `steps` in order. From scattered right marks, pasting in each
   hint's marks ends at `Solved.` Both are tried on the 53 pinned puzzles.
 - A book has files for just the puzzles that it chose, and shows them in order, with the answers

@@ -10,7 +10,8 @@ import ./solver { Grade }
 import ./wording { walkthrough, write_hint, write_mark }
 
 fn ask(piece: Composition, marks: Str) -> Text {
-  write_hint(piece.puzzle, hint_for(piece, read_marks(piece.puzzle, marks)))
+  lines = read_marks(piece.puzzle, marks)
+  write_hint(piece.puzzle, lines, hint_for(piece, lines))
 }
 
 fn ask_medium_7(marks: Str) -> Text { ask(piece_of(printed(:medium, 7)), marks) }

@@ -61,7 +61,7 @@ fn run(command: Command) {
     :hint(grade, number, output) => {
       piece = compose(grade, number)
       lines = read_marks(piece.puzzle, io.read_stdin())
-      deliver(output, wording.write_hint(piece.puzzle, hint_for(piece, lines)))
+      deliver(output, wording.write_hint(piece.puzzle, lines, hint_for(piece, lines)))
     }
   }
 }

@@ -1,12 +1,13 @@
 // Puts breaths, marks, mistakes and deductions into words.
 import ./chambers { Chambers }
 import ./composer { Composition }
+import ./deductions { must_miss }
 import ./head_start { HeadStart }
 import ./hints { Hint }
 import ./horn { chamber_name }
 import ./mistakes { Mistake, Place }
 import ./notebook { Route }
-import ./pencil { Mark }
+import ./pencil { Line, Mark }
 import ./rules { Breath, Puzzle }
 import ./solver { Step }
 
@@ -75,14 +76,16 @@ pub fn caption_of(piece: Composition, given: HeadStart? = none) -> Text {
 
 // The whole chain of reasoning, a line for each step, so that a stuck player can read just enough.
 pub fn walkthrough(piece: Composition, given: HeadStart? = none) -> Text {
-  var text = "{caption_of(piece, given)}\n\n", steps = piece.steps[..]
+  var text = "{caption_of(piece, given)}\n\n", steps = piece.steps[..], given_count = 0
   if given is some(start) {
     text.add("Given: {breaths([start.turn])} goes {describe(start.breath)}.\n\n")
-    steps = start.steps[1..]
+    steps = start.steps[..]
+    given_count = 1
   }
 
-  for index, step in steps {
-    text.add("{"{index + 1}".pad_start(2)}. {with_grade(piece.puzzle, step)}\n")
+  for at in given_count..steps.size {
+    sentence = with_grade(piece.puzzle, steps[..at], steps[at])
+    text.add("{"{at - given_count + 1}".pad_start(2)}. {sentence}\n")
   }
 
   text.add("\nThat leaves one route for each breath:\n")
@@ -90,29 +93,32 @@ pub fn walkthrough(piece: Composition, given: HeadStart? = none) -> Text {
   text
 }
 
-pub fn write_hint(puzzle: Puzzle, hint: Hint) -> Text {
+// `lines` are the marks that the hint was chosen for.
+pub fn write_hint(puzzle: Puzzle, lines: [Line], hint: Hint) -> Text {
   match hint {
     :mistake(line_number, mistake) => "{point_out(line_number, mistake)}\n"
     :solved => "Solved.\n"
     :step(step, additions) => {
-      var text = "{with_grade(puzzle, step)}\n"
+      known = lines.map(line => Step.given(line.mark))
+      var text = "{with_grade(puzzle, known, step)}\n"
       for mark in additions { text.add("{write_mark(mark)}\n") }
       text
     }
   }
 }
 
-fn with_grade(puzzle: Puzzle, step: Step) -> Text {
+fn with_grade(puzzle: Puzzle, earlier: [Step], step: Step) -> Text {
   label = if step.grade() is :easy { "" } else { "({step.grade()}) " }
-  "{label}{explain(puzzle, step)}"
+  "{label}{explain(puzzle, earlier, step)}"
 }
 
-fn explain(puzzle: Puzzle, step: Step) -> Text {
+fn explain(puzzle: Puzzle, earlier: [Step], step: Step) -> Text {
   match step {
     :too_far(turn, chambers) => {
       rest = Chambers.matching(puzzle.horn.size(), chamber => not chambers.has(chamber))
       where_to = if rest.size() + 2 < chambers.size() {
-        "anything but {either(rest)}"
+        missed = Chambers.matching(puzzle.horn.size(), chamber => must_miss(earlier, turn, chamber))
+        "anything but {either(rest.minus(missed))}"
       } else {
         either(chambers)
       }

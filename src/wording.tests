@@ -1,12 +1,12 @@
 import /test/printed { printed }
-import ./helpers { comb, each_piece, puzzle_of, solo, stub }
+import ./helpers { comb, each_piece, given, puzzle_of, solo, stub }
 import ./solver { solve }
 
 fn route(text: Str) -> Route {
   Route { breath: solo(text)[0], crosses: Chambers.empty(), hole: Chambers.empty() }
 }
 
-fn words(step: Step) -> Text { explain(puzzle_of(stub, [3, 2, 2, 1], [4, 3, 1]), step) }
+fn words(step: Step) -> Text { explain(puzzle_of(stub, [3, 2, 2, 1], [4, 3, 1]), [], step) }
 
 test "each kind of step has its sentence" {
   expect words(:too_far(2, Chambers.of([1, 2, 3])))
@@ -27,8 +27,17 @@ test "each kind of step has its sentence" {
 
 test "a long list of chambers is put the other way around" {
   puzzle = puzzle_of(comb, List.filled(11, 1), [2])
-  expect explain(puzzle, :too_far(0, Chambers.matching(11, chamber => chamber >= 2)))
+  expect explain(puzzle, [], :too_far(0, Chambers.matching(11, chamber => chamber >= 2)))
     == "With a note of 2, the 1st breath can't get to anything but A or B and out again."
+}
+
+test "what's already missed shortens that list, but never turns one around" {
+  puzzle = puzzle_of(comb, List.filled(11, 1), [2])
+  earlier = given(puzzle, "1st: misses KL")
+  expect explain(puzzle, earlier, :too_far(0, Chambers.of([2, 3, 4, 5, 6, 7, 8])))
+    == "With a note of 2, the 1st breath can't get to anything but A or B and out again."
+  expect explain(puzzle, earlier, :too_far(0, Chambers.of([3, 4, 5, 6, 7, 8])))
+    == "With a note of 2, the 1st breath can't get to D, E, F, G, H or J and out again."
 }
 
 test "a walkthrough has its caption, its steps and the answer" {
@@ -71,7 +80,8 @@ test "a walkthrough leaves out no step, keeps their order, and marks the harder 
       else => ""
     }
 
-    expect line.trim() == "{at + 1}. {mark}{explain(piece.puzzle, piece.steps[at])}"
+    expect line.trim()
+      == "{at + 1}. {mark}{explain(piece.puzzle, piece.steps[..at], piece.steps[at])}"
   }
 
   routes = ending.lines()[1..].map(line => {
@@ -117,14 +127,18 @@ fn route_names(routes: [Route]) -> List<Text> {
 test "a sentence names every breath, chamber and route of its step, and no others" {
   piece = each_piece()
   puzzle = piece.puzzle
-  for step in piece.steps {
-    sentence = explain(puzzle, step)
+  for index, step in piece.steps {
+    earlier = piece.steps[..index]
+    sentence = explain(puzzle, earlier, step)
     expect named_in(sentence) == match step {
       :too_far(turn, chambers) => {
         is_reversed = sentence.contains("anything but")
         ["{puzzle.notes[turn]}"]
           + turn_names([turn])
-          + letters_where(puzzle, at => chambers.has(at) != is_reversed)
+          + letters_where(
+            puzzle,
+            at => chambers.has(at) != is_reversed and not must_miss(earlier, turn, at),
+          )
       }
       :needs_all(chamber, turns) | :used_up(chamber, turns) =>
         ["{chamber_name(chamber)}", "{puzzle.thickness[chamber]}"] + turn_names(turns)
@@ -153,21 +167,23 @@ test "a fork that only crosses, or only misses, says which" {
 
 test "step 17 of medium 7 lists three routes, and doesn't say \"Either way\"" {
   puzzle = printed(:medium, 7).puzzle
-  expect explain(puzzle, solve(puzzle, :medium).steps[16])
+  steps = solve(puzzle, :medium).steps
+  expect explain(puzzle, steps[..16], steps[16])
     == "The 4th breath goes ABDGMN to hole K, ABEGMN to hole K or ABEJMN to hole K. In each case, it misses C, F, H, L and P."
 }
 
 test "step 28 of hard 7 names two places for its three routes" {
   puzzle = printed(:hard, 7).puzzle
-  expect explain(puzzle, solve(puzzle, :hard).steps[27])
+  steps = solve(puzzle, :hard).steps
+  expect explain(puzzle, steps[..27], steps[27])
     == "The 4th breath goes ABDHNQTW to the bell, ABGHNQTW to the bell or ABGLNQTW to the bell. The ice at D and G allows none of that if the 5th goes ABDGHK to hole N, so strike that route."
 }
 
 // This counts the routes as a reader does, by the ways out that the sentence names.
 test "a step sums up two routes with \"Either way\", and three with \"In each case\"" {
   piece = each_piece()
-  for step in piece.steps {
-    sentence = explain(piece.puzzle, step)
+  for at, step in piece.steps {
+    sentence = explain(piece.puzzle, piece.steps[..at], step)
     routes = sentence.count(" to hole ") + sentence.count(" to the bell")
     sums_up = step is :fork(_, _, _, _)
     expect sentence.contains(". Either way, it ") == (sums_up and routes == 2)
