@@ -1,5 +1,5 @@
 // These tests run the real main on a simulated machine.
-import server/scenarios { CommandResult, read_file, read_file_bytes, run_command }
+import server/scenarios { CommandResult, read_file, read_file_bytes, run_command, write_file }
 
 fn with_tool(scene: fn()) { scenarios.run(main, autostart: false, scene) }
 
@@ -64,6 +64,30 @@ test "a wrong command line exits with 2, and prints nothing" with scenarios {
     result = run_command(line)
     expect result.exit_code == 2 and result.stdout == "" and result.stderr != ""
   })
+}
+
+// A file is in the folder's way, so a count that's accepted gets no further than exiting with 1.
+fn expect_count_checked(count: Int) {
+  write_file("b", "mine")
+  result = run_command("book b --each {count}")
+  expect result.stdout == "" and result.exit_code == if 1 <= count <= 1000 { 1 } else { 2 }
+  if count > 1000 {
+    expect result.stderr.words().any(word => word.trim_chars(",") == "1000")
+  }
+}
+
+test "a book takes just the counts from 1 to 1000" (count: Int) with scenarios {
+  with_tool(() => expect_count_checked(count))
+}
+
+test "the same, at each end" with scenarios {
+  count = each(0, 1, 1000, 1001, Int.max_value())
+  with_tool(() => expect_count_checked(count))
+}
+
+test "the help gives a book's limit" with scenarios {
+  command = each("--help", "book --help")
+  with_tool(() => { expect run_command(command).stdout.contains(" 1000") })
 }
 
 test "a file that can't be saved exits with 1" with scenarios {
