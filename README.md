@@ -25,6 +25,8 @@ that's already there is replaced. A hard puzzle usually takes a second or two to
 and then fifteen. The exit code is 2 for a wrong command line, a refused mark or a breath that
 can't be given, and 1 if something can't be saved or standard input fails.
 
+`--each` may be at most 1000. A larger count is refused at once, and nothing is printed or saved.
+
 A book never has the same puzzle twice. For each grade it takes the numbers in order from `--from`,
 leaves out any whose puzzle it already has, and goes on until it has `--each`. So
 `book b --from 613 --each 4` has hard 613, 614, 615 and 617, and prints:
@@ -178,6 +180,7 @@ which is made by hand.
   and in a hint.
 - From no marks, the hints go through `steps` in order. From scattered right marks, pasting in each
   hint's marks ends at `Solved.` Both are tried on the 53 pinned puzzles.
+- A count above 1000 is refused.
 - A book has files for just the puzzles that it chose, and shows them in order, with the answers
   last. It names each number that it left out, and where that grade ends.
 - The sound has the staff's pitches.

@@ -5,7 +5,7 @@ import ./composer { Composition, Number, compose }
 import ./head_start { HeadStart, NoSuchBreath, give }
 import ./hints { hint_for }
 import ./pencil { Refusal, read_marks }
-import ./selection { Count }
+import ./selection { Count, max_count }
 import ./sheets
 import ./solver { Grade }
 import ./sound
@@ -15,7 +15,7 @@ import ./wording
 // hard, NUMBER is any number from 1 up, and the same two always give the same puzzle. To start
 // with one breath finished, such as the 3rd, add --given BREATH to puzzle or steps.
 type Command =
-  // save the sheets, steps and sounds of a few puzzles of each grade
+  // save the sheets, steps and sounds of up to 1000 puzzles of each grade
   | book(folder: cli.File, Contents)
   | example(Output)  // draw the rules and a worked example, as SVG
   | puzzle(grade: Grade, number: Number, Start, Output)  // draw a puzzle sheet, as SVG
@@ -72,8 +72,14 @@ fn deliver(output: Output, contents: [u8]) {
   io.save_or_print(output.out?.path(), add => add(contents))
 }
 
+// cli leaves the limit out of its message if the count is too large even for an Int.
+fn with_limit(take error: cli.Error) -> cli.Error {
+  is_bad_count = error.reason is :invalid and "{error.name}" == "--each"
+  if is_bad_count { cli.invalid("trumpet", "--each must be 1 to {max_count}") } else { error }
+}
+
 fn main() -> u8 {
-  command = cli.read<Command>("trumpet") catch e { return cli.report(e) }
+  command = cli.read<Command>("trumpet") catch e { return cli.report(with_limit(e)) }
   run(command) catch e {
     return io.report(if e is Refusal(_) | NoSuchBreath(_) { 2 } else { 1 }, "trumpet: {e}")
   }

@@ -4,7 +4,9 @@ import ./rules { Puzzle }
 import ./sameness { are_same, is_same }
 import ./solver { Grade }
 
-pub type Count = Int where it >= 1
+pub const max_count = 1000
+
+pub type Count = Int where 1 <= it <= max_count
 
 pub data Entry { number: Number, puzzle: Puzzle }
 

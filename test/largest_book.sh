@@ -2,7 +2,7 @@
 # A count that a book can't sensibly finish is refused at once.
 set -eu
 
-for count in 1001 1000000; do
+for count in 1001 1000000 99999999999999999999; do
   code=0
   timeout 20 "$PROGRAM" book b --each "$count" > printed 2> said || code=$?
   test "$code" -eq 2
