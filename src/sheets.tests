@@ -571,3 +571,8 @@ test "a caption's last grade is the easiest that finishes the puzzle from what's
   expect text.lines()[0] == caption
   expect (Grade.all.last_where(grade => text.contains(". ({grade}) ")) else :easy) == needed
 }
+
+// A browser prints each use of the filter as a picture of its own, and works out its grain afresh.
+test "the seven washes of hard 7 go through the filter together" {
+  expect answer_sheet_of(piece_of(printed(:hard, 7))).count("url(#wet)") == 1
+}
