@@ -25,6 +25,8 @@ pub data Shape {
   stroke: Text,
   width: F64,
   is_dotted: Bool,
+  is_filtered: Bool,
+  is_mixed: Bool,  // with all the other colors under it, as paints are
 }
 
 // The heights of its highest ink and its lowest.
@@ -149,7 +151,15 @@ fn Element.shapes(self) -> List<Shape> {
     stroke,
     width: if stroke == "none" { 0.0 } else { @number("stroke-width") },
     is_dotted: @get("stroke-dasharray") is not none,
+    is_filtered: @get("filter") is not none,
+    is_mixed: @is_mixed(),
   })
+}
+
+// A group only mixes with what's in the group around it, so each of them has to.
+fn Element.is_mixed(self) -> Bool {
+  groups = @tags[..@tags.size - 1]
+  not groups.is_empty() and groups.all(tag => tag.contains("mix-blend-mode:multiply"))
 }
 
 fn Element.oval(self) -> Oval {

@@ -576,3 +576,23 @@ test "a caption's last grade is the easiest that finishes the puzzle from what's
 test "the seven washes of hard 7 go through the filter together" {
   expect answer_sheet_of(piece_of(printed(:hard, 7))).count("url(#wet)") == 1
 }
+
+// The filter gives paint its grain and its bleeding edges, and takes most of a book's time to
+// print.
+fn expect_one_wet_painting(svg: Str, staff: Frame) {
+  sheet = Paper(svg)
+  notes = read_staff(sheet.within(staff))
+  paint = sheet.shapes.filter(shape => shape.opacity < 1.0 and not is_dab(shape, notes))
+  expect sheet.shapes.filter(shape => shape.is_filtered) == paint
+  expect paint.all(coat => coat.is_mixed)
+  expect svg.count("url(") == if paint.is_empty() { 0 } else { 1 }
+}
+
+test "a sheet filters just its painting, all at once, and the washes mix where they overlap" {
+  piece = each_piece()
+  expect_one_wet_painting(each(puzzle_sheet_of(piece), answer_sheet_of(piece)), staff_frame)
+}
+
+test "so does the example" {
+  expect_one_wet_painting(example_sheet(), Frame { ..staff_frame, top: 88.0 })
+}
