@@ -27,6 +27,10 @@ can't be given, and 1 if something can't be saved or standard input fails.
 
 `--each` may be at most 1000. A larger count is refused at once, and nothing is printed or saved.
 
+Printing a book takes about 1.3 seconds for each puzzle, nearly all of it for the answer's painting.
+Chromium, with no GPU, prints the default book in about 12 seconds, to a PDF of 17 MB, and
+`--each 20` in about 80 seconds, to one of 108 MB. slow/print.sh times that on your machine.
+
 A book never has the same puzzle twice. For each grade it takes the numbers in order from `--from`,
 leaves out any whose puzzle it already has, and goes on until it has `--each`. So
 `book b --from 613 --each 4` has hard 613, 614, 615 and 617, and prints:
@@ -167,6 +171,7 @@ which is made by hand.
 - Every note, with any dab of paint, is at least 1 mm clear of its number.
 - The painting stays between the heading's rule and the staff, allowing for how far the filter can
   move it.
+- A painting goes through the filter all at once, and its washes are set to mix where they overlap.
 - No line of words runs into another or off the page. Sheets use your machine's fonts, and the tests
   go by the widths of DejaVu, which is a wide one.
 - The example's advice names each kind of step, under its grade.

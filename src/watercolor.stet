@@ -49,19 +49,24 @@ pub fn paint(
   pigments: [Color],
   seed: Int,
 ) -> Html {
-  var rng = random.new(seed), washes: List<Html> = [wet_paper]
+  var rng = random.new(seed), washes = List<Html>()
   for turn, breath in breaths {
     // Breaths lie side by side where they share a chamber, so that their colors don't turn to mud.
     lane = (F64(turn) + 0.5) / F64(breaths.size) - 0.5
     shapes = wash(place, frame, breath, lane, edit rng)
     washes.push("""
-      <g class="wash" filter="url(#wet)" style="mix-blend-mode:multiply" fill="{pigments[turn]}" stroke="{pigments[turn]}">
+      <g class="wash" style="mix-blend-mode:multiply" fill="{pigments[turn]}" stroke="{pigments[turn]}">
       {shapes}</g>
 
       """)
   }
 
-  Html.join(washes)
+  // The filter is slow to print, so the washes mix first, and then go through it together.
+  """
+    {wet_paper}<g filter="url(#wet)" style="mix-blend-mode:multiply">
+    {washes}</g>
+
+    """
 }
 
 // A touch of a breath's color, to go behind its note.
