@@ -1,5 +1,6 @@
 // Puzzles that stand for the sheets that are already printed. If a change gives another puzzle for
-// one of these numbers, it breaks rule 7, so mend the change and leave printed.txt as it is.
+// one of these numbers, their answer sheets no longer fit. So mend the change, and leave
+// printed.txt as it is.
 import /src/composer { Composition }
 import /src/horn { Horn }
 import /src/rules { Puzzle }
