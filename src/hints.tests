@@ -94,7 +94,7 @@ test "\"anything but\" leaves out the chambers that are marked as missed" {
     """
 }
 
-test "it does so even for one that the breath could otherwise get to" {
+test "\"anything but\" leaves out a missed chamber that the breath could otherwise get to" {
   marks = """
     1st: crosses AB
     2nd: crosses AB
@@ -112,6 +112,85 @@ test "it does so even for one that the breath could otherwise get to" {
     """
 }
 
+test "with no marks, the hint is the first step" {
+  expect ask(piece_of(printed(:easy, 1)), "") == """
+    To melt A's 5 layers, the 1st, 2nd, 3rd, 4th and 5th breaths must cross it.
+    1st: crosses A
+    2nd: crosses A
+    3rd: crosses A
+    4th: crosses A
+    5th: crosses A
+
+    """
+}
+
+test "a settled route's hole takes a step of its own, which is a medium one" {
+  marks = """
+    1st: crosses A
+    2nd: crosses A
+    3rd: crosses A
+    4th: crosses A
+    5th: crosses A
+    6th: crosses A
+    6th: misses BCDEFGHJKLMNPQRSTU
+    1st: crosses B
+    2nd: crosses B
+    3rd: crosses B
+    4th: crosses B
+    5th: crosses B
+    5th: misses JLMNPQRSTU
+    4th: misses MNPQRSTU
+    3rd: misses NPQRSTU
+    1st: misses GKLT
+    2nd: crosses T
+    2nd: ABDFJMNPRT to the bell
+    1st: misses N
+    1st: misses P
+    1st: crosses Q
+    1st: misses R
+    1st: crosses S
+    1st: crosses U
+    1st: ABDFJMQSU to the bell
+    3rd: misses F
+    4th: misses F
+    5th: misses F
+    3rd: misses J
+    4th: misses J
+    3rd: misses M
+    3rd: misses L
+    4th: crosses L
+    4th: ABEKL to hole G
+    """
+  expect ask(piece_of(printed(:medium, 75)), marks) == """
+    (medium) The 4th breath goes ABEKL to hole G. So earlier breaths wore G through, and no later one crosses it.
+    5th: misses G
+
+    """
+}
+
+test "once every chamber is marked, the hint settles the latest unsettled breath" {
+  marks = """
+    1st: crosses ABEJLPQTR
+    1st: misses CDFGHKMNS
+    2nd: crosses ABEJLPQS
+    2nd: misses CDFGHKMNRT
+    3rd: crosses ABDFHKNM
+    3rd: misses CEGJLPQRST
+    4th: crosses ABEGMN
+    4th: misses CDFHJKLPQRST
+    5th: crosses ABDC
+    5th: misses EFGHJKLMNPQRST
+    6th: crosses A
+    6th: misses BCDEFGHJKLMNPQRST
+    6th: A to hole B
+    """
+  expect ask_medium_7(marks) == """
+    One route is left for the 5th breath: ABDC to hole F.
+    5th: ABDC to hole F
+
+    """
+}
+
 test "only the first mistaken line is pointed out" {
   marks = "1st: crosses AB\n\n  2ND:  crosses abgd \n5th: ABD to hole F\n"
   expect ask_medium_7(marks) == "Line 3 is wrong about G.\n"
@@ -120,6 +199,11 @@ test "only the first mistaken line is pointed out" {
 test "striking a route that the sheet forbids is a mistake" {
   marks = "6th: A to hole B\n4th: not ABDKMN to hole K\n"
   expect ask_medium_7(marks) == "Line 2 can't get from D to K.\n"
+}
+
+test "a route that comes back, or has the wrong length, is blamed for that" {
+  expect ask_medium_7("6th: A to hole B\n5th: not ABDA to hole B\n") == "Line 2 comes back to A.\n"
+  expect ask_medium_7("5th: TTTTT to the bell\n") == "Line 1 doesn't fit a note of 4.\n"
 }
 
 test "it's right to strike a route to a hole that can't have worn through yet" {

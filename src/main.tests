@@ -66,6 +66,13 @@ test "a wrong command line exits with 2, and prints nothing" with scenarios {
   })
 }
 
+test "a book whose numbers would run past the largest is refused for that" with scenarios {
+  with_tool(() => {
+    result = run_command("book b --from 9223372036854775807 --each 2")
+    expect result.exit_code == 2 and result.stdout == "" and result.stderr.contains("largest")
+  })
+}
+
 // A file is in the folder's way, so a count that's accepted gets no further than exiting with 1.
 fn expect_count_checked(count: Int) {
   write_file("b", "mine")
@@ -80,7 +87,7 @@ test "a book takes just the counts from 1 to 1000" (count: Int) with scenarios {
   with_tool(() => expect_count_checked(count))
 }
 
-test "the same, at each end" with scenarios {
+test "a book takes a count of 1 or 1000, and none beyond them" with scenarios {
   count = each(0, 1, 1000, 1001, Int.max_value())
   with_tool(() => expect_count_checked(count))
 }

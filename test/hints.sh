@@ -32,12 +32,17 @@ for _ in $(seq 50); do
 done
 test "$(cat hint)" = Solved.
 
-# A refusal prints nothing.
-code=0
-printf '1st: misses A\n\n7th: crosses A\n' | "$PROGRAM" hint medium 7 > printed 2> error || code=$?
-test "$code" -eq 2
-test ! -s printed
-grep -q 'line 3: this puzzle has no 7th breath' error
+# A refusal says why, and prints nothing.
+refuses() {
+  code=0
+  printf "$1" | "$PROGRAM" hint medium 7 > printed 2> error || code=$?
+  test "$code" -eq 2
+  test ! -s printed
+  grep -q "$2" error
+}
+
+refuses '1st: misses A\n\n7th: crosses A\n' 'line 3: this puzzle has no 7th breath'
+refuses '1st: misses A\n2nd: crosses ABU\n' 'line 2: this puzzle has no chamber U'
 
 # There's no limit on the number of lines.
 seq 500000 | sed 's/.*/1st: not ABDGJLPQS to the bell/' > long
