@@ -1,83 +1,25 @@
 #!/bin/sh
-# Two walkthroughs, word for word: one that a book may leave out, and one with both ways to sum up.
+# Compares whole walkthroughs, word for word, with those in test/walkthroughs.
 set -eu
 
-"$PROGRAM" steps easy 8538 > printed
-diff - printed <<'END'
-No. 8538 · easy · Cornet
+# Takes the arguments of `steps`, which also name the file.
+expect_steps() {
+  "$PROGRAM" steps "$@" > printed
+  diff "$(dirname "$0")/walkthroughs/$1-$2${4:+-given-$4}.txt" printed
+}
 
- 1. To melt A's 5 layers, the 1st, 2nd, 3rd, 4th and 5th breaths must cross it.
- 2. With a note of 1, the 5th breath can't get to anything but A and out again.
- 3. To melt B's 4 layers, the 1st, 2nd, 3rd and 4th breaths must cross it.
- 4. With a note of 4, the 4th breath can't get to J, K, L, M, N, P or Q and out again.
- 5. With a note of 6, the 3rd breath can't get to M, P or Q and out again.
- 6. With a note of 7, the 1st breath can't get to C, E, F, G, J, L, M or Q and out again.
- 7. To melt M's 1 layer, the 2nd breath must cross it.
- 8. To melt Q's 1 layer, the 2nd breath must cross it.
- 9. One route is left for the 2nd breath: ABDHKLMQ to the bell.
-10. To melt J's 1 layer, the 3rd breath must cross it.
-11. Other breaths melt L's 1 layer, so the 3rd breath can't cross it.
-12. To melt P's 1 layer, the 1st breath must cross it.
-13. One route is left for the 3rd breath: ABCEJG to hole H.
-14. Other breaths melt C's 1 layer, so the 4th breath can't cross it.
-15. To melt D's 3 layers, the 1st and 4th breaths must cross it.
-16. Other breaths melt E's 1 layer, so the 4th breath can't cross it.
-17. To melt F's 1 layer, the 4th breath must cross it.
-18. Other breaths melt G's 1 layer, so the 4th breath can't cross it.
-19. To melt K's 2 layers, the 1st breath must cross it.
-20. To melt N's 1 layer, the 1st breath must cross it.
-21. One route is left for the 4th breath: ABDF to hole H.
-22. To melt H's 2 layers, the 1st breath must cross it.
+expect_steps easy 8538  # A book may leave this one out.
+expect_steps medium 7   # It has both ways to sum up a breath's routes.
+expect_steps hard 7     # It has every grade of step.
 
-That leaves one route for each breath:
-  1st: ABDHKNP to the bell
-  2nd: ABDHKLMQ to the bell
-  3rd: ABCEJG to hole H
-  4th: ABDF to hole H
-  5th: A to hole B
-END
+# These breaths leave a puzzle of the same grade.
+expect_steps easy 1 --given 2nd
+expect_steps medium 2 --given 4th
+expect_steps medium 7 --given 3rd
+expect_steps medium 7 --given 6th
+expect_steps hard 7 --given 3RD
 
-"$PROGRAM" steps medium 7 > printed
-diff - printed <<'END'
-No. 7 · medium · Ram's horn
-
- 1. To melt A's 6 layers, the 1st, 2nd, 3rd, 4th, 5th and 6th breaths must cross it.
- 2. With a note of 1, the 6th breath can't get to anything but A and out again.
- 3. To melt B's 5 layers, the 1st, 2nd, 3rd, 4th and 5th breaths must cross it.
- 4. With a note of 4, the 5th breath can't get to H, K, L, M, N, P, Q, R, S or T and out again.
- 5. With a note of 6, the 4th breath can't get to Q, R, S or T and out again.
- 6. With a note of 8, the 3rd breath can't get to R and out again.
- 7. With a note of 8, the 2nd breath can't get to R and out again.
- 8. To melt R's 1 layer, the 1st breath must cross it.
- 9. With a note of 9, the 1st breath can't get to C, H, K or N and out again.
-10. One route is left for the 1st breath: ABEJLPQTR to the bell.
-11. Other breaths melt T's 1 layer, so the 2nd and 3rd breaths can't cross it.
-12. With a note of 8, the 2nd breath can't get to C, F, H, K, M or N and out again.
-13. To melt M's 2 layers, the 3rd and 4th breaths must cross it.
-14. To melt N's 2 layers, the 3rd and 4th breaths must cross it.
-15. (medium) The 4th breath goes ABDGMN to hole K, ABEGMN to hole K or ABEJMN to hole K. So earlier breaths wore K through, and no later one crosses it.
-16. To melt K's 1 layer, the 3rd breath must cross it.
-17. (medium) The 4th breath goes ABDGMN to hole K, ABEGMN to hole K or ABEJMN to hole K. In each case, it misses C, F, H, L and P.
-18. To melt H's 1 layer, the 3rd breath must cross it.
-19. (medium) The 3rd breath goes ABDFHKNM to hole G or ABDFHKNM to hole J. Either way, it crosses D and F, and misses C, E, G, J, L, P, Q and S.
-20. To melt C's 1 layer, the 5th breath must cross it.
-21. Other breaths melt F's 1 layer, so the 5th breath can't cross it.
-22. To melt L's 2 layers, the 2nd breath must cross it.
-23. To melt P's 2 layers, the 2nd breath must cross it.
-24. To melt Q's 2 layers, the 2nd breath must cross it.
-25. To melt S's 1 layer, the 2nd breath must cross it.
-26. One route is left for the 5th breath: ABDC to hole F.
-27. Other breaths melt D's 2 layers, so the 2nd and 4th breaths can't cross it.
-28. To melt E's 3 layers, the 2nd and 4th breaths must cross it.
-29. One route is left for the 2nd breath: ABEJLPQS to the bell.
-30. To melt G's 1 layer, the 4th breath must cross it.
-31. Other breaths melt J's 2 layers, so the 4th breath can't cross it.
-
-That leaves one route for each breath:
-  1st: ABEJLPQTR to the bell
-  2nd: ABEJLPQS to the bell
-  3rd: ABDFHKNM to hole J
-  4th: ABEGMN to hole K
-  5th: ABDC to hole F
-  6th: A to hole B
-END
+# These leave an easier one.
+expect_steps medium 7 --given 4th
+expect_steps hard 7 --given 5th
+expect_steps hard 7 --given 6th
