@@ -1,6 +1,8 @@
 import /test/printed { Printed, all_printed }
+import ./chambers { Chambers }
 import ./composer { Composition }
 import ./horn { Horn, chamber_name, max_chambers }
+import ./notebook { Route }
 import ./pencil { read_marks }
 import ./routes { routes_of_length }
 import ./rules { Breath, Exit, Puzzle }
@@ -45,6 +47,15 @@ pub fn solo(text: Str) -> List<Breath> {
     Breath { chambers: route.char_list().map(letter => chamber_named("{letter}")), exit }
   })
 }
+
+// Reads routes as `solo` does. Unlike `Route.new`, it leaves their sets empty. Those are the
+// solver's shortcuts, so a sentence or a check that went by them, and not by the breath, fails its
+// test.
+pub fn bare_routes(text: Str) -> List<Route> {
+  solo(text).map(breath => Route { breath, crosses: Chambers.empty(), hole: Chambers.empty() })
+}
+
+pub fn bare_route(text: Str) -> Route { bare_routes(text)[0] }
 
 pub fn given(puzzle: Puzzle, marks: Str) -> List<Step> {
   read_marks(puzzle, marks).map(line => Step.given(line.mark))

@@ -1,5 +1,5 @@
 import ./chambers { Chambers }
-import ./helpers { each_piece, given, puzzle_of, solo, stub }
+import ./helpers { bare_route, bare_routes, each_piece, given, puzzle_of, solo, stub }
 
 test "accepts the steps of every printed puzzle, but not under an easier grade" {
   piece = each_piece()
@@ -52,10 +52,6 @@ test "refuses a clash that names the wrong place" {
   }
 }
 
-fn routes(text: Str) -> List<Route> {
-  solo(text).map(breath => Route { breath, crosses: Chambers.empty(), hole: Chambers.empty() })
-}
-
 // The answer is ABCD-bell ABC-D A-B, so what each of these steps concludes is true. But on the bare
 // sheet, none has the reason that it gives.
 test "refuses a lucky guess of any kind" {
@@ -65,11 +61,11 @@ test "refuses a lucky guess of any kind" {
     Step.too_far(1, d),
     :needs_all(2, [1]),
     :used_up(3, [1]),
-    :only_route(1, routes("ABC-D")[0]),
-    :squeak(1, routes("ABC-D ABD-bell"), d),
-    :fork(1, routes("ABC-D ABD-bell"), c, none_of),
-    :fork(1, routes("ABC-D ABD-bell"), none_of, d),
-    :clash(0, routes("ABDC-B")[0], 2, routes("A-B"), Chambers.of([0, 1, 2, 3])),
+    :only_route(1, bare_route("ABC-D")),
+    :squeak(1, bare_routes("ABC-D ABD-bell"), d),
+    :fork(1, bare_routes("ABC-D ABD-bell"), c, none_of),
+    :fork(1, bare_routes("ABC-D ABD-bell"), none_of, d),
+    :clash(0, bare_route("ABDC-B"), 2, bare_routes("A-B"), Chambers.of([0, 1, 2, 3])),
     given(puzzle, "2nd: crosses C")[0],
   )
   expect not is_sound(puzzle, [], guess)

@@ -1,10 +1,6 @@
 import /test/printed { printed }
-import ./helpers { comb, each_piece, given, puzzle_of, solo, stub }
+import ./helpers { bare_route, bare_routes, comb, each_piece, given, puzzle_of, solo, stub }
 import ./solver { solve }
-
-fn route(text: Str) -> Route {
-  Route { breath: solo(text)[0], crosses: Chambers.empty(), hole: Chambers.empty() }
-}
 
 fn words(step: Step) -> Text { explain(puzzle_of(stub, [3, 2, 2, 1], [4, 3, 1]), [], step) }
 
@@ -15,13 +11,13 @@ test "each kind of step has its sentence" {
     == "To melt B's 2 layers, the 1st and 2nd breaths must cross it."
   expect words(:used_up(3, [1]))
     == "Other breaths melt D's 1 layer, so the 2nd breath can't cross it."
-  expect words(:only_route(0, route("ABCD-bell")))
+  expect words(:only_route(0, bare_route("ABCD-bell")))
     == "One route is left for the 1st breath: ABCD to the bell."
-  expect words(:squeak(1, [route("ABC-D")], Chambers.one(3)))
+  expect words(:squeak(1, bare_routes("ABC-D"), Chambers.one(3)))
     == "The 2nd breath goes ABC to hole D. So earlier breaths wore D through, and no later one crosses it."
-  expect words(:fork(1, [route("ABD-bell"), route("ABD-C")], Chambers.of([1, 3]), Chambers.one(2)))
+  expect words(:fork(1, bare_routes("ABD-bell ABD-C"), Chambers.of([1, 3]), Chambers.one(2)))
     == "The 2nd breath goes ABD to the bell or ABD to hole C. Either way, it crosses B and D, and misses C."
-  expect words(:clash(1, route("ABD-C"), 0, [route("ABCD-bell")], Chambers.one(2)))
+  expect words(:clash(1, bare_route("ABD-C"), 0, bare_routes("ABCD-bell"), Chambers.one(2)))
     == "The 1st breath goes ABCD to the bell. The ice at C allows none of that if the 2nd goes ABD to hole C, so strike that route."
 }
 
@@ -160,7 +156,7 @@ test "a sentence names every breath, chamber and route of its step, and no other
 }
 
 test "a fork that only crosses, or only misses, says which" {
-  (routes, none_of) = ([route("ABD-bell"), route("ABD-C")], Chambers.empty())
+  (routes, none_of) = (bare_routes("ABD-bell ABD-C"), Chambers.empty())
   expect words(:fork(1, routes, Chambers.one(3), none_of)).ends_with("Either way, it crosses D.")
   expect words(:fork(1, routes, none_of, Chambers.one(2))).ends_with("Either way, it misses C.")
 }

@@ -1,6 +1,7 @@
 #!/bin/sh
 # A book leaves out each number whose puzzle it already has, and says so.
 set -eu
+. "$(dirname "$0")/book_checks.sh"
 
 # Makes a book in a folder of its own, and compares what it prints with standard input.
 book() {
@@ -9,30 +10,18 @@ book() {
   diff - printed
 }
 
-names() { grade=$1; shift; for number; do printf '%s-%s ' "$grade" "$number"; done; }
-
-# The last book's page shows just these puzzles, and its folder has just their files.
-has() {
-  answers=$(for name; do printf ' %s-answer' "$name"; done)
-  shown=$(sed -n "s|.*src=.\./\(.*\)\.svg.*|\1|p" "$folder/book.html" | xargs)
-  test "$shown" = "example $*$answers"
-  test "$(ls "$folder" | wc -l)" -eq $((4 * $# + 2))
-  for name; do
-    for ending in .svg -answer.svg -steps.txt .wav; do test -s "$folder/$name$ending"; done
-  done
-}
-
 book 613 4 <<END
 hard 616 repeats hard 613, so it's left out.
 hard ends at 617.
 END
-has $(names easy 613 614 615 616) $(names medium 613 614 615 616) $(names hard 613 614 615 617)
+expect_book "$folder" $(names easy 613 614 615 616) $(names medium 613 614 615 616) \
+  $(names hard 613 614 615 617)
 "$PROGRAM" puzzle hard 617 | cmp - "$folder/hard-617.svg"
 
 # Only a puzzle that's in this book counts.
 book 613 3 < /dev/null
 book 616 1 < /dev/null
-has easy-616 medium-616 hard-616
+expect_book "$folder" easy-616 medium-616 hard-616
 book 9223372036854775807 1 < /dev/null
 
 # Easy 8538 is easy 8537 with its tubes bent. A file that's already there stays.
@@ -44,7 +33,7 @@ easy ends at 8539.
 END
 test "$(cat "$folder/easy-8538.svg")" = mine
 rm "$folder/easy-8538.svg"
-has easy-8537 easy-8539 medium-8537 medium-8538 hard-8537 hard-8538
+expect_book "$folder" easy-8537 easy-8539 medium-8537 medium-8538 hard-8537 hard-8538
 
 # One puzzle repeats three times, and in more than one batch.
 book 3500 19 <<END
@@ -54,7 +43,7 @@ easy 3516 repeats easy 3504, so it's left out.
 easy 3518 repeats easy 3500, so it's left out.
 easy ends at 3522.
 END
-has $(names easy $(seq 3500 3522 | grep -v -e 3506 -e 3512 -e 3516 -e 3518)) \
+expect_book "$folder" $(names easy $(seq 3500 3522 | grep -v -e 3506 -e 3512 -e 3516 -e 3518)) \
   $(names medium $(seq 3500 3518)) $(names hard $(seq 3500 3518))
 
 # These 60 numbers end with the largest, so none is left to stand in for a repeat.

@@ -1,14 +1,12 @@
 #!/bin/sh
 # Tries the built program, $PROGRAM, in an empty folder.
 set -eu
+. "$(dirname "$0")/book_checks.sh"
 
 # A book has every kind of file for every grade, and its page shows the answers last.
 "$PROGRAM" book winter --from 3 --each 2
-test "$(ls winter | wc -l)" -eq 26
-puzzles="easy-3 easy-4 medium-3 medium-4 hard-3 hard-4"
-answers=$(for name in $puzzles; do printf ' %s-answer' "$name"; done)
-shown=$(sed -n "s|.*src=.\./\(.*\)\.svg.*|\1|p" winter/book.html | xargs)
-test "$shown" = "example $puzzles$answers"
+puzzles=$(names_in_each_grade 3 4)
+expect_book winter $puzzles
 
 # What's made later, by itself, fits the book.
 "$PROGRAM" example | cmp - winter/example.svg

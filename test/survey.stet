@@ -1,5 +1,6 @@
-// Composes every puzzle in printed.txt, which has some in every mold, and checks each against the
-// rules in NOTES.md. `compose` itself stops at one that has a second solution.
+// Composes every puzzle in printed.txt, which has some in every mold, so that the checks in
+// `compose` run on each. It also checks that each is the one that was printed, starts with no hole,
+// has no two breaths alike, has its grade and a climbing tune, and can be drawn.
 import cores
 import /src/composer { compose }
 import /src/sheets

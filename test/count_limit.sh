@@ -1,5 +1,5 @@
 #!/bin/sh
-# A count that a book can't sensibly finish is refused at once.
+# A count above 1000 is refused at once, and no book is made.
 set -eu
 
 for count in 1001 1000000 99999999999999999999; do
