@@ -27,7 +27,7 @@ pub fn is_allowed(step: Step, limit: Grade) -> Bool {
     :too_far(_, _) | :needs_all(_, _) | :used_up(_, _) | :only_route(_, _) => true
     :squeak(_, _, _) | :fork(_, _, _, _) => limit is not :easy
     :clash(_, _, _, _, _) => limit is :hard
-    :given(_) => false
+    :marked(_) => false
   }
 }
 
@@ -52,12 +52,12 @@ pub spec fn follows(puzzle: Puzzle, earlier: [Step], step: Step) -> Bool {
       and every chamber in 0..size {
         if names(hole, chamber) { routes.all(route => route.breath.exit == :hole(chamber)) }
       }
-    :fork(turn, routes, crosses, avoids) => routes.size <= 3
+    :fork(turn, routes, crosses, misses) => routes.size <= 3
       and lists_all(puzzle, earlier, turn, routes)
       and every chamber in 0..size {
         every route in routes {
           if route.breath.chambers.has(chamber) {
-            not names(avoids, chamber)
+            not names(misses, chamber)
           } else {
             not names(crosses, chamber)
           }
@@ -74,7 +74,7 @@ pub spec fn follows(puzzle: Puzzle, earlier: [Step], step: Step) -> Bool {
             and conflict(puzzle, earlier, turn, route.breath, other, rival.breath, chamber)
         }
       }
-    :given(_) => false
+    :marked(_) => false
   }
 }
 
@@ -92,7 +92,7 @@ pub fn says_crosses(step: Step, turn: Int, chamber: Int) -> Bool {
     :needs_all(its_chamber, turns) => its_chamber == chamber and turns.has(turn)
     :only_route(its_turn, route) => its_turn == turn and route.breath.chambers.has(chamber)
     :fork(its_turn, _, crosses, _) => its_turn == turn and names(crosses, chamber)
-    :given(mark) => mark.turn == turn and match mark.finding {
+    :marked(mark) => mark.turn == turn and match mark.finding {
       :crosses(chambers) => chambers.has(chamber)
       :settled(breath) => breath.chambers.has(chamber)
       :misses(_) | :struck(_) => false
@@ -107,8 +107,8 @@ pub fn says_misses(step: Step, turn: Int, chamber: Int) -> Bool {
     :used_up(its_chamber, turns) => its_chamber == chamber and turns.has(turn)
     :only_route(its_turn, route) => its_turn == turn and not route.breath.chambers.has(chamber)
     :squeak(its_turn, _, hole) => its_turn <= turn and names(hole, chamber)
-    :fork(its_turn, _, _, avoids) => its_turn == turn and names(avoids, chamber)
-    :given(mark) => mark.turn == turn and match mark.finding {
+    :fork(its_turn, _, _, misses) => its_turn == turn and names(misses, chamber)
+    :marked(mark) => mark.turn == turn and match mark.finding {
       :misses(chambers) => chambers.has(chamber)
       :settled(breath) => not breath.chambers.has(chamber)
       :crosses(_) | :struck(_) => false
@@ -120,7 +120,7 @@ pub fn says_misses(step: Step, turn: Int, chamber: Int) -> Bool {
 pub fn strikes(step: Step, turn: Int, breath: Breath) -> Bool {
   match step {
     :clash(its_turn, route, _, _, _) => its_turn == turn and route.breath == breath
-    :given(mark) => mark.turn == turn and match mark.finding {
+    :marked(mark) => mark.turn == turn and match mark.finding {
       :struck(route) => route == breath
       :settled(route) => route != breath
       :crosses(_) | :misses(_) => false

@@ -29,7 +29,7 @@ fn description_of(step: Step) -> Str {
     :squeak(_, _, _) => "when its hole was made"
     :fork(_, _, _, _) => "two or three routes agree"
     :clash(_, _, _, _, _) => "two breaths side by side"
-    :given(_) => panic("the solver takes nothing as given")
+    :marked(_) => panic("the solver starts from no marks")
   }
 }
 

@@ -5,7 +5,7 @@ import ./deductions {
   lists_all, most_crossings, must_cross, must_miss, says_crosses, says_misses, works_out_from,
 }
 import ./notebook { Route }
-import ./referee { count_crossings, in_reach, numbers_below, routes_left }
+import ./referee { count_crossings, in_reach, routes_left }
 import ./rules { Breath, Puzzle }
 import ./solver { Grade, Step }
 
@@ -140,7 +140,7 @@ spec fn is_stuck(puzzle: Puzzle, known: [Step], limit: Grade) -> Bool {
 }
 
 spec fn is_old_news(puzzle: Puzzle, known: [Step], step: Step) -> Bool {
-  step is not :clash(_, _, _, _, _) | :given(_) and every turn in 0..puzzle.notes.size {
+  step is not :clash(_, _, _, _, _) | :marked(_) and every turn in 0..puzzle.notes.size {
     every chamber in 0..puzzle.horn.size() { adds_nothing(known, step, turn, chamber) }
   }
 }

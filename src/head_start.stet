@@ -41,7 +41,7 @@ pub fn give(piece: Composition, name: Str) -> HeadStart {
 pub fn HeadStart.new(piece: Composition, turn: Int) -> HeadStart {
   require 0 <= turn < piece.answer.size
   claim result.turn == turn and result.breath == piece.answer[turn]
-  claim result.steps is [:given(mark), ..]
+  claim result.steps is [:marked(mark), ..]
     and mark.turn == turn
     and mark.finding == :settled(result.breath)
 
@@ -62,7 +62,7 @@ pub fn HeadStart.new(piece: Composition, turn: Int) -> HeadStart {
   }
 
   breath = piece.answer[turn]
-  settled = Step.given(Mark { turn, finding: :settled(breath) })
+  settled = Step.marked(Mark { turn, finding: :settled(breath) })
   attempt = solve(piece.puzzle, piece.grade, [settled])
   (steps, grade) = (attempt.steps, attempt.grade())
   if Int(grade) > Int(piece.grade)

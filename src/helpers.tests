@@ -57,8 +57,8 @@ pub fn bare_routes(text: Str) -> List<Route> {
 
 pub fn bare_route(text: Str) -> Route { bare_routes(text)[0] }
 
-pub fn given(puzzle: Puzzle, marks: Str) -> List<Step> {
-  read_marks(puzzle, marks).map(line => Step.given(line.mark))
+pub fn marked(puzzle: Puzzle, marks: Str) -> List<Step> {
+  read_marks(puzzle, marks).map(line => Step.marked(line.mark))
 }
 
 pub fn puzzle_of(drawing: Str, thickness: [Size], notes: [Size]) -> Puzzle {

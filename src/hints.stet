@@ -5,8 +5,9 @@ import ./deductions {
 }
 import ./mistakes { Mistake, is_right, mistake_in }
 import ./notebook { Route }
+import ./numbers { numbers_below }
 import ./pencil { Line, Mark }
-import ./referee { is_sound, numbers_below }
+import ./referee { is_sound }
 import ./rules { Puzzle, solves }
 import ./solver { Step, step_after }
 
@@ -16,11 +17,11 @@ spec fn are_right(piece: Composition, lines: [Line]) -> Bool {
   every line in lines { is_right(piece.puzzle, piece.answer, line.mark) }
 }
 
-spec fn as_given(lines: [Line]) -> [Step] { lines.map(line => Step.given(line.mark)) }
+spec fn as_marked(lines: [Line]) -> [Step] { lines.map(line => Step.marked(line.mark)) }
 
 // The mark says something that the player's lines don't, in any form.
 spec fn is_news(lines: [Line], mark: Mark) -> Bool {
-  known = as_given(lines)
+  known = as_marked(lines)
   (every line in lines { line.mark != mark }) and match mark.finding {
     :crosses(chambers) => any chamber in chambers { not must_cross(known, mark.turn, chamber) }
     :misses(chambers) => any chamber in chambers { not must_miss(known, mark.turn, chamber) }
@@ -48,7 +49,7 @@ pub fn hint_for(piece: Composition, lines: [Line]) -> Hint {
     })
 
   claim if result is :step(step, _) {
-    follows(piece.puzzle, as_given(lines), step) and is_allowed(step, piece.grade)
+    follows(piece.puzzle, as_marked(lines), step) and is_allowed(step, piece.grade)
   }
 
   // Pasting a hint's marks always gets the player further, and never earns them the blame.
@@ -70,7 +71,7 @@ pub fn hint_for(piece: Composition, lines: [Line]) -> Hint {
   }) else return :solved
 
   // The solver only runs out of steps when each breath has one route left.
-  known = lines.map(line => Step.given(line.mark))
+  known = lines.map(line => Step.marked(line.mark))
   step =
     step_after(puzzle, known, piece.grade) else Step.only_route(unsettled, Route(answer[unsettled]))
   if not is_allowed(step, piece.grade) or not is_sound(puzzle, known, step) {
@@ -91,7 +92,7 @@ fn is_new(known: [Step], mark: Mark) -> Bool {
   match mark.finding {
     :crosses(chambers) => chambers.any(chamber => not must_cross(known, mark.turn, chamber))
     :misses(chambers) => chambers.any(chamber => not must_miss(known, mark.turn, chamber))
-    :settled(_) => not known.has(:given(mark))
+    :settled(_) => not known.has(:marked(mark))
     :struck(breath) => not known.any(step => strikes(step, mark.turn, breath))
   }
 }

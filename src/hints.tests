@@ -2,8 +2,9 @@ import random
 import /test/printed { printed }
 import ./chambers { Chambers }
 import ./head_start { HeadStart }
-import ./helpers { each_piece, given, piece_of }
+import ./helpers { each_piece, marked, piece_of }
 import ./horn { chamber_name }
+import ./numbers { numbers_below }
 import ./pencil { Finding, read_marks, read_turn }
 import ./routes { routes_of_length }
 import ./solver { Grade }
@@ -373,6 +374,6 @@ test "one false line among right ones is blamed, even if every breath is settled
 test "a squeak gives a line for each later breath that didn't miss its hole yet" {
   puzzle = printed(:medium, 7).puzzle
   squeak = Step.squeak(3, [], Chambers.one(9))
-  expect marks_to_add(puzzle, given(puzzle, "5th: misses K"), squeak).map(mark => write_mark(mark))
+  expect marks_to_add(puzzle, marked(puzzle, "5th: misses K"), squeak).map(mark => write_mark(mark))
     == ["4th: misses K", "6th: misses K"]
 }

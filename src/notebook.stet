@@ -15,61 +15,61 @@ fn hole_of(exit: Exit) -> Chambers {
 }
 
 // What's known of one breath. `routes` are those that fitted when `list_routes` was last called.
-pub data Marks {
+pub data Facts {
   note: Size,
   crosses: Chambers = Chambers.empty(),
-  avoids: Chambers = Chambers.empty(),
+  misses: Chambers = Chambers.empty(),
   settled: Route? = none,
   struck: List<Route> = [],
   routes: List<Route> = [],
 }
 
 // A breath is known by its turn, which is its index in `breaths`.
-pub data Notebook { thickness: List<Size>, breaths: List<Marks> }
+pub data Notebook { thickness: List<Size>, breaths: List<Facts> }
 
 pub fn Notebook.new(puzzle: Puzzle) -> Notebook {
-  Notebook { thickness: puzzle.thickness, breaths: puzzle.notes.map(note => Marks { note }) }
+  Notebook { thickness: puzzle.thickness, breaths: puzzle.notes.map(note => Facts { note }) }
 }
 
-pub fn Marks.decided(self) -> Chambers { @crosses.plus(@avoids) }
+pub fn Facts.decided(self) -> Chambers { @crosses.plus(@misses) }
 
-pub fn Notebook.mark(edit self, turn: Int, crosses: Chambers, avoids: Chambers) {
-  edit marks = @breaths[turn]
-  marks.crosses = marks.crosses.plus(crosses)
-  marks.avoids = marks.avoids.plus(avoids)
+pub fn Notebook.mark(edit self, turn: Int, crosses: Chambers, misses: Chambers) {
+  edit facts = @breaths[turn]
+  facts.crosses = facts.crosses.plus(crosses)
+  facts.misses = facts.misses.plus(misses)
 }
 
 pub fn Notebook.undecided_turns(self, chamber: Int) -> List<Int> {
   var turns = List<Int>()
-  for turn, marks in @breaths {
-    if not marks.decided().has(chamber) { turns.push(turn) }
+  for turn, facts in @breaths {
+    if not facts.decided().has(chamber) { turns.push(turn) }
   }
 
   turns
 }
 
 pub fn Notebook.known_crossings(self, chamber: Int) -> Int {
-  @breaths.count(marks => marks.crosses.has(chamber))
+  @breaths.count(facts => facts.crosses.has(chamber))
 }
 
 // How many of the breaths before this turn could have crossed the chamber.
 pub fn Notebook.possible_crossings(self, chamber: Int, before: Int) -> Int {
-  @breaths[..before].count(marks => not marks.avoids.has(chamber))
+  @breaths[..before].count(facts => not facts.misses.has(chamber))
 }
 
 // The chambers that could have worn through by the time of this breath.
 pub fn Notebook.possible_holes(self, turn: Int) -> Chambers {
   Chambers.matching(@thickness.size, chamber => {
     @possible_crossings(chamber, before: turn) >= @thickness[chamber]
-      and not @breaths[turn..].any(marks => marks.crosses.has(chamber))
+      and not @breaths[turn..].any(facts => facts.crosses.has(chamber))
   })
 }
 
 // Item n holds the chambers from which this breath could get out within n more.
 pub fn Notebook.ways_out(self, atlas: Atlas, turn: Int) -> List<Chambers> {
-  marks = @breaths[turn]
+  facts = @breaths[turn]
   exits = atlas.rim.plus(atlas.around(@possible_holes(turn)))
-  atlas.spread(exits, atlas.all.minus(marks.avoids), marks.note)
+  atlas.spread(exits, atlas.all.minus(facts.misses), facts.note)
 }
 
 // Lists each breath's routes again, but gives up on a breath once it has found `enough`.
@@ -95,25 +95,25 @@ type Search {
 }
 
 // Tries each of `next` as the next chamber of the walk, which has covered `crossed` so far.
-fn Search.extend(edit self, atlas: Atlas, marks: Marks, crossed: Chambers, next: Chambers) {
-  left = marks.note - @walk.size
-  if marks.crosses.minus(crossed).size() > left { return }
+fn Search.extend(edit self, atlas: Atlas, facts: Facts, crossed: Chambers, next: Chambers) {
+  left = facts.note - @walk.size
+  if facts.crosses.minus(crossed).size() > left { return }
   if left == 0 {
     last = @walk.last() else return
-    if atlas.rim.has(last) { @finish(marks, crossed, :bell) }
-    for hole in next.among(@holes).minus(crossed).members() { @finish(marks, crossed, :hole(hole)) }
+    if atlas.rim.has(last) { @finish(facts, crossed, :bell) }
+    for hole in next.among(@holes).minus(crossed).members() { @finish(facts, crossed, :hole(hole)) }
     return
   }
 
   for chamber in next.among(@ways_out[left - 1]).minus(crossed).members() {
     if @found.size >= @enough { return }
     @walk.push(chamber)
-    @extend(atlas, marks, crossed.plus(Chambers.one(chamber)), atlas.neighbors[chamber])
+    @extend(atlas, facts, crossed.plus(Chambers.one(chamber)), atlas.neighbors[chamber])
     _ = @walk.pop()
   }
 }
 
-fn Search.finish(edit self, marks: Marks, crosses: Chambers, exit: Exit) {
+fn Search.finish(edit self, facts: Facts, crosses: Chambers, exit: Exit) {
   route = Route { breath: Breath { chambers: @walk, exit }, crosses, hole: hole_of(exit) }
-  if not marks.struck.has(route) { @found.push(route) }
+  if not facts.struck.has(route) { @found.push(route) }
 }

@@ -6,6 +6,7 @@ import ./deductions {
   works_out_from,
 }
 import ./notebook { Route }
+import ./numbers { numbers_below }
 import ./routes { routes_of_length }
 import ./rules { Breath, Puzzle, can_travel }
 import ./solver { Grade, Step }
@@ -53,11 +54,11 @@ pub fn is_sound(puzzle: Puzzle, earlier: [Step], step: Step) -> Bool {
       and chambers.all(chamber => {
         not names(hole, chamber) or routes.all(route => route.breath.exit == :hole(chamber))
       })
-    :fork(turn, routes, crosses, avoids) => is_full_list(puzzle, earlier, turn, routes, 3)
+    :fork(turn, routes, crosses, misses) => is_full_list(puzzle, earlier, turn, routes, 3)
       and chambers.all(chamber => {
         routes.all(
           route => not names(
-            if route.breath.chambers.has(chamber) { avoids } else { crosses },
+            if route.breath.chambers.has(chamber) { misses } else { crosses },
             chamber,
           )
         )
@@ -70,7 +71,7 @@ pub fn is_sound(puzzle: Puzzle, earlier: [Step], step: Step) -> Bool {
         names(places, chamber)
           and cannot_both_be(puzzle, earlier, turn, route.breath, other, rival.breath, chamber)
       }))
-    :given(_) => false
+    :marked(_) => false
   }
 }
 
@@ -238,10 +239,4 @@ fn cannot_both_be(
   own = Int(breath.chambers.has(chamber)) + Int(rival.chambers.has(chamber))
   if not rest.fewest <= puzzle.thickness[chamber] - own <= rest.most { return true }
   first.exit == :hole(chamber) and second.chambers.has(chamber)
-}
-
-pub fn numbers_below(count: Size) -> List<Int> {
-  claim result == range_list(0, count)
-
-  List.filled_by(count, number => Int(number))
 }

@@ -1,5 +1,5 @@
 import ./chambers { Chambers }
-import ./helpers { bare_route, bare_routes, each_piece, given, puzzle_of, solo, stub }
+import ./helpers { bare_route, bare_routes, each_piece, marked, puzzle_of, solo, stub }
 
 test "accepts the steps of every printed puzzle, but not under an easier grade" {
   piece = each_piece()
@@ -18,7 +18,7 @@ test "refuses steps that stop short, or come before what they rest on" {
 fn shortened(step: Step) -> Step? {
   match step {
     :squeak(turn, routes, hole) => :squeak(turn, routes[1..], hole)
-    :fork(turn, routes, crosses, avoids) => :fork(turn, routes[1..], crosses, avoids)
+    :fork(turn, routes, crosses, misses) => :fork(turn, routes[1..], crosses, misses)
     :clash(turn, route, other, rivals, places) => :clash(turn, route, other, rivals[1..], places)
     else => none
   }
@@ -66,14 +66,14 @@ test "refuses a lucky guess of any kind" {
     :fork(1, bare_routes("ABC-D ABD-bell"), c, none_of),
     :fork(1, bare_routes("ABC-D ABD-bell"), none_of, d),
     :clash(0, bare_route("ABDC-B"), 2, bare_routes("A-B"), Chambers.of([0, 1, 2, 3])),
-    given(puzzle, "2nd: crosses C")[0],
+    marked(puzzle, "2nd: crosses C")[0],
   )
   expect not is_sound(puzzle, [], guess)
 }
 
 test "takes just the given steps on trust, and still wants every breath settled" {
   puzzle = puzzle_of(stub, [3, 2, 2, 1], [4, 3, 1])
-  marks = given(puzzle, "1st: ABCD to the bell\n3rd: A to hole B\n2nd: ABC to hole D")
+  marks = marked(puzzle, "1st: ABCD to the bell\n3rd: A to hole B\n2nd: ABC to hole D")
   expect needs_no_guess(puzzle, marks, :easy, given_count: 3)
   expect not needs_no_guess(puzzle, marks, :easy, given_count: each(0..3))
   expect not needs_no_guess(puzzle, marks[..2], :easy, given_count: 2)

@@ -2,8 +2,8 @@ import colors { Color }
 import /test/printed { printed }
 import ./composer { compose }
 import ./head_start { give }
+import ./helpers { comb, each_piece, marked, piece_of, puzzle_of, solo, stub }
 import ./horn_art { ice_tint, route_tint }
-import ./helpers { comb, each_piece, given, piece_of, puzzle_of, solo, stub }
 import ./molds { molds_for }
 import ./paper { Label, Paper, Shape, is_at }
 import ./pen { Lettering }
@@ -562,7 +562,7 @@ test "a caption's last grade is the easiest that finishes the puzzle from what's
   (piece, start) = each_head_start()
   caption = Paper(puzzle_sheet_of(piece, start)).labels[1].words
   grades = caption.words().filter_map(name => Grade.from_name(name))
-  mark = given(piece.puzzle, route_label(start.turn, piece.answer[start.turn]))
+  mark = marked(piece.puzzle, route_label(start.turn, piece.answer[start.turn]))
   needed = Grade.all.first_where(limit => solve(piece.puzzle, limit, mark).answer == piece.answer)
   expect grades.first() == piece.grade and grades.last() == needed
 

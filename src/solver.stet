@@ -22,16 +22,16 @@ pub type Step =
   // The breath's few routes all escape by this chamber, so it had worn through by then.
   | squeak(turn: Int, routes: List<Route>, hole: Chambers)
   // Whichever of its few routes the breath took, it crossed these chambers and missed those.
-  | fork(turn: Int, routes: List<Route>, crosses: Chambers, avoids: Chambers)
+  | fork(turn: Int, routes: List<Route>, crosses: Chambers, misses: Chambers)
   // This route can't be played along with any of another breath's few routes, because of the ice
   // at these places.
   | clash(turn: Int, route: Route, other: Int, other_routes: List<Route>, places: Chambers)
-  // A player's own mark, or a given breath. It isn't a deduction, but later steps may rest on it.
-  | given(Mark)
+  // A mark that's taken on trust. It isn't a deduction, but later steps may rest on it.
+  | marked(Mark)
 
 pub fn Step.grade(self) -> Grade {
   match self {
-    :too_far(_, _) | :needs_all(_, _) | :used_up(_, _) | :only_route(_, _) | :given(_) => :easy
+    :too_far(_, _) | :needs_all(_, _) | :used_up(_, _) | :only_route(_, _) | :marked(_) => :easy
     :squeak(_, _, _) | :fork(_, _, _, _) => :medium
     :clash(_, _, _, _, _) => :hard
   }
@@ -57,7 +57,7 @@ pub fn solve(puzzle: Puzzle, limit: Grade, known: [Step] = []) -> Attempt {
   }
 
   breaths =
-    notebook.breaths.filter_map(marks => if marks.routes is [route] { route.breath } else { none })
+    notebook.breaths.filter_map(facts => if facts.routes is [route] { route.breath } else { none })
   Attempt { steps, answer: if puzzle.is_solved_by(breaths) { breaths } else { none } }
 }
 
@@ -84,32 +84,32 @@ fn next_step(edit notebook: Notebook, atlas: Atlas, limit: Grade) -> Step? {
 fn apply(edit notebook: Notebook, atlas: Atlas, step: Step) {
   nothing = Chambers.empty()
   match step {
-    :too_far(turn, chambers) => notebook.mark(turn, crosses: nothing, avoids: chambers)
+    :too_far(turn, chambers) => notebook.mark(turn, crosses: nothing, misses: chambers)
     :needs_all(chamber, turns) => for turn in turns {
-      notebook.mark(turn, crosses: Chambers.one(chamber), avoids: nothing)
+      notebook.mark(turn, crosses: Chambers.one(chamber), misses: nothing)
     }
     :used_up(chamber, turns) => for turn in turns {
-      notebook.mark(turn, crosses: nothing, avoids: Chambers.one(chamber))
+      notebook.mark(turn, crosses: nothing, misses: Chambers.one(chamber))
     }
     :only_route(turn, route) =>
-      notebook.mark(turn, crosses: route.crosses, avoids: atlas.all.minus(route.crosses))
+      notebook.mark(turn, crosses: route.crosses, misses: atlas.all.minus(route.crosses))
     :squeak(turn, _, hole) => for later in turn..notebook.breaths.size {
-      notebook.mark(later, crosses: nothing, avoids: hole)
+      notebook.mark(later, crosses: nothing, misses: hole)
     }
-    :fork(turn, _, crosses, avoids) => notebook.mark(turn, crosses, avoids)
+    :fork(turn, _, crosses, misses) => notebook.mark(turn, crosses, misses)
     :clash(turn, route, _, _, _) => notebook.breaths[turn].struck.push(route)
-    :given(mark) => copy_mark(edit notebook, atlas, mark)
+    :marked(mark) => copy_mark(edit notebook, atlas, mark)
   }
 }
 
 fn copy_mark(edit notebook: Notebook, atlas: Atlas, mark: Mark) {
   (turn, nothing) = (mark.turn, Chambers.empty())
   match mark.finding {
-    :crosses(chambers) => notebook.mark(turn, crosses: Chambers.of(chambers), avoids: nothing)
-    :misses(chambers) => notebook.mark(turn, crosses: nothing, avoids: Chambers.of(chambers))
+    :crosses(chambers) => notebook.mark(turn, crosses: Chambers.of(chambers), misses: nothing)
+    :misses(chambers) => notebook.mark(turn, crosses: nothing, misses: Chambers.of(chambers))
     :settled(breath) => {
       route = Route(breath)
-      notebook.mark(turn, crosses: route.crosses, avoids: atlas.all.minus(route.crosses))
+      notebook.mark(turn, crosses: route.crosses, misses: atlas.all.minus(route.crosses))
       notebook.breaths[turn].settled = route
     }
     :struck(breath) => notebook.breaths[turn].struck.push(Route(breath))
@@ -134,15 +134,15 @@ fn tally(notebook: Notebook) -> Step? {
 
 // The short, late notes come first, since they say the most.
 fn too_far(notebook: Notebook, atlas: Atlas) -> Step? {
-  for turn, marks in reverse notebook.breaths {
-    undecided = atlas.all.minus(marks.decided())
+  for turn, facts in reverse notebook.breaths {
+    undecided = atlas.all.minus(facts.decided())
     if undecided.is_empty() { continue }
 
-    way_in = atlas.spread(atlas.inlets, atlas.all.minus(marks.avoids), marks.note)
+    way_in = atlas.spread(atlas.inlets, atlas.all.minus(facts.misses), facts.note)
     way_out = notebook.ways_out(atlas, turn)
     var beyond = undecided
-    for steps_in in 0..marks.note {
-      beyond = beyond.minus(way_in[steps_in].among(way_out[marks.note - 1 - steps_in]))
+    for steps_in in 0..facts.note {
+      beyond = beyond.minus(way_in[steps_in].among(way_out[facts.note - 1 - steps_in]))
     }
 
     if not beyond.is_empty() { return :too_far(turn, beyond) }
@@ -152,21 +152,21 @@ fn too_far(notebook: Notebook, atlas: Atlas) -> Step? {
 }
 
 fn only_route(notebook: Notebook, atlas: Atlas) -> Step? {
-  for turn, marks in reverse notebook.breaths {
-    if marks.routes is [route] and marks.decided() != atlas.all { return :only_route(turn, route) }
+  for turn, facts in reverse notebook.breaths {
+    if facts.routes is [route] and facts.decided() != atlas.all { return :only_route(turn, route) }
   }
 
   none
 }
 
 fn squeak(notebook: Notebook) -> Step? {
-  for turn, marks in reverse notebook.breaths {
-    if not 1 <= marks.routes.size <= max_fork_routes { continue }
+  for turn, facts in reverse notebook.breaths {
+    if not 1 <= facts.routes.size <= max_fork_routes { continue }
 
-    hole = marks.routes[0].hole
-    is_news = notebook.breaths[turn..].any(later => not later.avoids.has_all(hole))
-    if is_news and marks.routes.all(route => route.hole == hole) {
-      return :squeak(turn, marks.routes, hole)
+    hole = facts.routes[0].hole
+    is_news = notebook.breaths[turn..].any(later => not later.misses.has_all(hole))
+    if is_news and facts.routes.all(route => route.hole == hole) {
+      return :squeak(turn, facts.routes, hole)
     }
   }
 
@@ -174,30 +174,30 @@ fn squeak(notebook: Notebook) -> Step? {
 }
 
 fn fork(notebook: Notebook, atlas: Atlas) -> Step? {
-  for turn, marks in reverse notebook.breaths {
-    if not 2 <= marks.routes.size <= max_fork_routes { continue }
+  for turn, facts in reverse notebook.breaths {
+    if not 2 <= facts.routes.size <= max_fork_routes { continue }
 
-    var crosses = atlas.all.minus(marks.decided()), avoids = crosses
-    for route in marks.routes {
+    var crosses = atlas.all.minus(facts.decided()), misses = crosses
+    for route in facts.routes {
       crosses = crosses.among(route.crosses)
-      avoids = avoids.minus(route.crosses)
+      misses = misses.minus(route.crosses)
     }
 
-    if not crosses.plus(avoids).is_empty() { return :fork(turn, marks.routes, crosses, avoids) }
+    if not crosses.plus(misses).is_empty() { return :fork(turn, facts.routes, crosses, misses) }
   }
 
   none
 }
 
 fn clash(notebook: Notebook) -> Step? {
-  for turn, marks in reverse notebook.breaths {
-    if not 2 <= marks.routes.size <= max_clash_routes { continue }
+  for turn, facts in reverse notebook.breaths {
+    if not 2 <= facts.routes.size <= max_clash_routes { continue }
 
-    for other, other_marks in reverse notebook.breaths {
-      rivals = other_marks.routes
+    for other, other_facts in reverse notebook.breaths {
+      rivals = other_facts.routes
       if other == turn or not 1 <= rivals.size <= max_clash_routes { continue }
 
-      for route in marks.routes {
+      for route in facts.routes {
         places = places_at_odds(notebook, turn, route, other) else continue
         return :clash(turn, route, other, rivals, places)
       }
@@ -226,10 +226,10 @@ fn first_at_odds(notebook: Notebook, a: (Int, Route), b: (Int, Route)) -> Int? {
     if earlier.hole.has(chamber) and later.crosses.has(chamber) { return chamber }
 
     var least = Int(earlier.crosses.has(chamber)) + Int(later.crosses.has(chamber)), most = least
-    for turn, marks in notebook.breaths {
+    for turn, facts in notebook.breaths {
       if turn == a.0 or turn == b.0 { continue }
-      least += Int(marks.crosses.has(chamber))
-      most += Int(not marks.avoids.has(chamber))
+      least += Int(facts.crosses.has(chamber))
+      most += Int(not facts.misses.has(chamber))
     }
 
     if not least <= layers <= most { return chamber }

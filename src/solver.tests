@@ -2,7 +2,7 @@ import random
 import /test/printed { printed }
 import ./grading { needs_its_grade }
 import ./helpers {
-  breaths_in_solutions, comb, given, looped, played_backward, puzzle_of, solo, stub,
+  breaths_in_solutions, comb, looped, marked, played_backward, puzzle_of, solo, stub,
 }
 import ./referee { count_crossings, is_sound, needs_no_guess, routes_left }
 
@@ -30,10 +30,10 @@ fn Step.is_true_of(self, at: Int, breath: Breath) -> Bool {
     :only_route(turn, route) => at != turn or breath == route.breath
     :squeak(turn, _, hole) =>
       at != turn or (breath.exit is :hole(exit) and hole == Chambers.one(exit))
-    :fork(turn, _, crosses, avoids) =>
-      at != turn or (crossed.has_all(crosses) and not crossed.meets(avoids))
+    :fork(turn, _, crosses, misses) =>
+      at != turn or (crossed.has_all(crosses) and not crossed.meets(misses))
     :clash(turn, route, _, _, _) => at != turn or breath != route.breath
-    :given(_) => panic("the solver takes nothing as given")
+    :marked(_) => panic("the solver starts from no marks")
   }
 }
 
@@ -125,7 +125,7 @@ test "a squeak shows that later breaths missed its hole, but only if it had no o
   expect squeak(notebook) == step
 
   apply(edit notebook, atlas, step)
-  expect notebook.breaths.map(marks => marks.avoids.names().join("")) == ["", "D", "D"]
+  expect notebook.breaths.map(facts => facts.misses.names().join("")) == ["", "D", "D"]
 }
 
 test "carries on from a player's marks" {
@@ -136,7 +136,7 @@ test "carries on from a player's marks" {
     ("1st: crosses A\n2nd: crosses A\n3rd: crosses A\n3rd: misses C", Step.needs_all(2, [0, 1])),
     ("1st: crosses A\n2nd: crosses A\n3rd: A to hole B", Step.needs_all(1, [0, 1])),
   )
-  expect step_after(puzzle, given(puzzle, marks), :easy) == next
+  expect step_after(puzzle, marked(puzzle, marks), :easy) == next
 }
 
 // The same chambers could also lead to hole G.
@@ -148,7 +148,7 @@ test "settling a route, or striking its rival, leaves it as the only one" {
     ("3rd: ABDFHKNM to hole J", "ABDFHKNM-J"),
     ("3rd: not ABDFHKNM to hole G", "ABDFHKNM-J"),
   )
-  (earlier, atlas) = (given(puzzle, "{chambers}\n{marks}"), Atlas(puzzle.horn))
+  (earlier, atlas) = (marked(puzzle, "{chambers}\n{marks}"), Atlas(puzzle.horn))
   var notebook = Notebook(puzzle)
   for step in earlier { apply(edit notebook, atlas, step) }
   notebook.list_routes(atlas, enough: 9)

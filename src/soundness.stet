@@ -34,7 +34,7 @@ pub proof fn steps_never_choose(
 // Nor is a solution ruled out by starting from one of its own breaths.
 pub proof fn given_breath_is_safe(puzzle: Puzzle, steps: [Step], solution: [Breath]) {
   require solves(puzzle, solution)
-  require steps is [:given(mark), ..]
+  require steps is [:marked(mark), ..]
     and solution.get(mark.turn) is some(own)
     and mark.finding == :settled(own)
   require every at, step in steps {
@@ -98,7 +98,7 @@ proof fn step_is_true(puzzle: Puzzle, earlier: [Step], solution: [Breath], step:
     }
     :clash(turn, _, other, _, _) => never_conflict(puzzle, earlier, solution, turn, other)
     :only_route(_, _) | :fork(_, _, _, _) => {}  // The true route is among those that are listed.
-    :given(_) => {}                              // It never follows.
+    :marked(_) => {}                             // It never follows.
   }
 }
 

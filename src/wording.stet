@@ -99,7 +99,7 @@ pub fn write_hint(puzzle: Puzzle, lines: [Line], hint: Hint) -> Text {
     :mistake(line_number, mistake) => "{point_out(line_number, mistake)}\n"
     :solved => "Solved.\n"
     :step(step, additions) => {
-      known = lines.map(line => Step.given(line.mark))
+      known = lines.map(line => Step.marked(line.mark))
       var text = "{with_grade(puzzle, known, step)}\n"
       for mark in additions { text.add("{write_mark(mark)}\n") }
       text
@@ -131,15 +131,15 @@ fn explain(puzzle: Puzzle, earlier: [Step], step: Step) -> Text {
       "Other breaths melt {layers(puzzle, chamber)}, so {breaths(turns)} can't cross it."
     :only_route(turn, route) => "One route is left for {breaths([turn])}: {describe(route.breath)}."
     :squeak(turn, routes, hole) => "The {ordinal(turn)} breath goes {choices(routes)}. So earlier breaths wore {either(hole)} through, and no later one crosses it."
-    :fork(turn, routes, crosses, avoids) => {
+    :fork(turn, routes, crosses, misses) => {
       var facts = List<Text>()
       if not crosses.is_empty() { facts.push("crosses {listed(crosses.names(), "and")}") }
-      if not avoids.is_empty() { facts.push("misses {listed(avoids.names(), "and")}") }
+      if not misses.is_empty() { facts.push("misses {listed(misses.names(), "and")}") }
       whichever = if routes.size == 2 { "Either way" } else { "In each case" }
       "The {ordinal(turn)} breath goes {choices(routes)}. {whichever}, it {facts.join(", and ")}."
     }
     :clash(turn, route, other, routes, places) => "The {ordinal(other)} breath goes {choices(routes)}. The ice at {listed(places.names(), "and")} allows none of that if the {ordinal(turn)} goes {describe(route.breath)}, so strike that route."
-    :given(mark) => write_mark(mark)
+    :marked(mark) => write_mark(mark)
   }
 }
 

@@ -1,5 +1,5 @@
 import /test/printed { printed }
-import ./helpers { bare_route, bare_routes, comb, each_piece, given, puzzle_of, solo, stub }
+import ./helpers { bare_route, bare_routes, comb, each_piece, marked, puzzle_of, solo, stub }
 import ./solver { solve }
 
 fn words(step: Step) -> Text { explain(puzzle_of(stub, [3, 2, 2, 1], [4, 3, 1]), [], step) }
@@ -29,7 +29,7 @@ test "a long list of chambers is put the other way around" {
 
 test "what's already missed shortens that list, but never turns one around" {
   puzzle = puzzle_of(comb, List.filled(11, 1), [2])
-  earlier = given(puzzle, "1st: misses KL")
+  earlier = marked(puzzle, "1st: misses KL")
   expect explain(puzzle, earlier, :too_far(0, Chambers.of([2, 3, 4, 5, 6, 7, 8])))
     == "With a note of 2, the 1st breath can't get to anything but A or B and out again."
   expect explain(puzzle, earlier, :too_far(0, Chambers.of([3, 4, 5, 6, 7, 8])))
@@ -141,16 +141,16 @@ test "a sentence names every breath, chamber and route of its step, and no other
       :only_route(turn, route) => turn_names([turn]) + route_names([route])
       :squeak(turn, routes, hole) =>
         turn_names([turn]) + route_names(routes) + letters_where(puzzle, at => hole.has(at))
-      :fork(turn, routes, crosses, avoids) => turn_names([turn])
+      :fork(turn, routes, crosses, misses) => turn_names([turn])
         + route_names(routes)
         + letters_where(puzzle, at => crosses.has(at))
-        + letters_where(puzzle, at => avoids.has(at))
+        + letters_where(puzzle, at => misses.has(at))
       :clash(turn, route, other, rivals, places) => turn_names([other])
         + route_names(rivals)
         + letters_where(puzzle, at => places.has(at))
         + turn_names([turn])
         + route_names([route])
-      :given(_) => panic("the solver takes nothing as given")
+      :marked(_) => panic("the solver starts from no marks")
     }
   }
 }
