@@ -2,12 +2,13 @@
 import ./composer { Composition }
 import ./deductions { is_left, works_out_from }
 import ./grading { needs_its_grade }
-import ./pencil { Mark, read_turn }
+import ./marks { Mark }
+import ./notation { ordinal }
+import ./pencil { read_turn }
 import ./referee { needs_no_guess }
 import ./rules { Breath, solves }
 import ./solver { Grade, Step, solve }
 import ./soundness { given_breath_is_safe }
-import ./wording { ordinal }
 
 // Only this module can make one, so its grade and steps have always been checked.
 pub type HeadStart {

@@ -3,10 +3,11 @@ import ./composer { Composition }
 import ./deductions {
   follows, is_allowed, must_cross, must_miss, says_crosses, says_misses, strikes,
 }
+import ./marks { Mark }
 import ./mistakes { Mistake, is_right, mistake_in }
 import ./notebook { Route }
 import ./numbers { numbers_below }
-import ./pencil { Line, Mark }
+import ./pencil { Line }
 import ./referee { is_sound }
 import ./rules { Puzzle, solves }
 import ./solver { Step, step_after }

@@ -4,11 +4,13 @@ import ./chambers { Chambers }
 import ./head_start { HeadStart }
 import ./helpers { each_piece, marked, piece_of }
 import ./horn { chamber_name }
+import ./marks { Finding }
+import ./notation { write_mark }
 import ./numbers { numbers_below }
-import ./pencil { Finding, read_marks, read_turn }
+import ./pencil { read_marks, read_turn }
 import ./routes { routes_of_length }
 import ./solver { Grade }
-import ./wording { walkthrough, write_hint, write_mark }
+import ./wording { walkthrough, write_hint }
 
 fn ask(piece: Composition, marks: Str) -> Text {
   lines = read_marks(piece.puzzle, marks)

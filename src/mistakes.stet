@@ -1,6 +1,6 @@
 // Judges a player's mark, by the sheet and by the solution.
 import ./horn { Horn }
-import ./pencil { Mark }
+import ./marks { Mark }
 import ./rules { Breath, Puzzle, is_route, solves }
 
 pub type Place = mouthpiece | chamber(Int) | bell

@@ -1,14 +1,9 @@
 // Reads a player's pencil marks, one on a line, such as "2nd: crosses ABE".
 import system
 import ./horn { chamber_name }
+import ./marks { Finding, Mark }
+import ./notation { ordinal }
 import ./rules { Breath, Exit, Puzzle }
-import ./wording { ordinal }
-
-// What a player has written about one breath.
-pub data Mark { turn: Int, finding: Finding }
-
-// Chambers are kept in the order that the player wrote them.
-pub type Finding = crosses(List<Int>) | misses(List<Int>) | settled(Breath) | struck(Breath)
 
 // Lines are numbered from 1, and blank ones count.
 pub data Line { number: Int, mark: Mark }

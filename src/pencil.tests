@@ -1,6 +1,6 @@
 import /test/printed { printed }
 import ./helpers { solo }
-import ./wording { write_mark }
+import ./notation { write_mark }
 
 // It has six breaths, and chambers from A to T.
 fn medium_7() -> Puzzle { printed(:medium, 7).puzzle }

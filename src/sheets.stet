@@ -8,12 +8,13 @@ import ./horn { Horn }
 import ./horn_art {
   Placement, draw_blank_horn, draw_breath, draw_traced_horn, draw_whole_horn, faint_wall,
 }
+import ./notation { ordinal, write_settled }
 import ./pen { Frame, Point, page, polyline, soft_ink, stroke, write }
 import ./rules { Breath, Puzzle, melt }
 import ./solver { solve }
 import ./staff { draw_solo, note_place }
 import ./watercolor
-import ./wording { caption_of, ordinal, route_letters, way_out }
+import ./wording { caption_of }
 
 pub const title = "Solo for Melting Trumpet"
 const left = 12.0
@@ -64,7 +65,7 @@ fn puzzle_sheet(caption: Str, puzzle: Puzzle, given: (Int, Breath)? = none) -> T
 
   for turn in 0..panel_count {
     if given is some((given_turn, breath)) and given_turn == turn {
-      parts.push(panel_label(route_label(turn, breath), panel(turn)))
+      parts.push(panel_label(write_settled(turn, breath), panel(turn)))
       parts.push(draw_traced_horn(puzzle.horn, breath, under_label(panel(turn))))
       continue
     }
@@ -149,16 +150,12 @@ fn painted_solo(notes: [Size], pigments: [Color], frame: Frame) -> Html {
 fn exact_routes(puzzle: Puzzle, answer: [Breath], pigments: [Color], frames: [Frame]) -> Html {
   var parts = List<Html>(), ice = copy puzzle.thickness
   for turn, breath in answer {
-    parts.push(panel_label(route_label(turn, breath), frames[turn]))
+    parts.push(panel_label(write_settled(turn, breath), frames[turn]))
     parts.push(draw_breath(puzzle.horn, ice, breath, pigments[turn], under_label(frames[turn])))
     melt(edit ice, breath)
   }
 
   Html.join(parts)
-}
-
-fn route_label(turn: Int, breath: Breath) -> Text {
-  "{ordinal(turn)}: {route_letters(breath)} to {way_out(breath)}"
 }
 
 fn painting(horn: Horn, answer: [Breath], seed: Int, frame: Frame) -> Html {

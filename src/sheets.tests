@@ -562,7 +562,7 @@ test "a caption's last grade is the easiest that finishes the puzzle from what's
   (piece, start) = each_head_start()
   caption = Paper(puzzle_sheet_of(piece, start)).labels[1].words
   grades = caption.words().filter_map(name => Grade.from_name(name))
-  mark = marked(piece.puzzle, route_label(start.turn, piece.answer[start.turn]))
+  mark = marked(piece.puzzle, write_settled(start.turn, piece.answer[start.turn]))
   needed = Grade.all.first_where(limit => solve(piece.puzzle, limit, mark).answer == piece.answer)
   expect grades.first() == piece.grade and grades.last() == needed
 

@@ -1,8 +1,8 @@
 // Solves a puzzle as a person would, by one small deduction after another. It never guesses.
 import ./atlas { Atlas }
 import ./chambers { Chambers }
+import ./marks { Mark }
 import ./notebook { Notebook, Route }
-import ./pencil { Mark }
 import ./rules { Breath, Puzzle }
 
 pub type Grade = easy | medium | hard

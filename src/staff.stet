@@ -1,7 +1,7 @@
 // Writes a solo on a treble staff. Each chamber that a breath crosses lowers it by one step.
 import markup
+import ./notation { ordinal }
 import ./pen { Frame, Point, ink, mm, polyline, soft_ink, stroke, write }
-import ./wording { ordinal }
 
 const space = 2.3  // between two lines of the staff
 

@@ -6,43 +6,11 @@ import ./head_start { HeadStart }
 import ./hints { Hint }
 import ./horn { chamber_name }
 import ./mistakes { Mistake, Place }
+import ./notation { ordinal, write_mark, write_route, write_settled }
 import ./notebook { Route }
-import ./pencil { Line, Mark }
-import ./rules { Breath, Puzzle }
+import ./pencil { Line }
+import ./rules { Puzzle }
 import ./solver { Step }
-
-// No solo is long enough to reach "21st".
-table ordinal_suffix(turn: Int) -> Str {
-  0    => "st"
-  1    => "nd"
-  2    => "rd"
-  else => "th"
-}
-
-pub fn ordinal(turn: Int) -> Text { "{turn + 1}{ordinal_suffix(turn)}" }
-
-pub fn route_letters(breath: Breath) -> Text { letters(breath.chambers) }
-
-fn letters(chambers: [Int]) -> Text { chambers.map(chamber => chamber_name(chamber)).join("") }
-
-pub fn way_out(breath: Breath) -> Text {
-  match breath.exit {
-    :bell => "the bell"
-    :hole(hole) => "hole {chamber_name(hole)}"
-  }
-}
-
-// In the form that a player's own marks take.
-pub fn write_mark(mark: Mark) -> Text {
-  finding = match mark.finding {
-    :crosses(chambers) => "crosses {letters(chambers)}"
-    :misses(chambers) => "misses {letters(chambers)}"
-    :settled(breath) => describe(breath)
-    :struck(breath) => "not {describe(breath)}"
-  }
-
-  "{ordinal(mark.turn)}: {finding}"
-}
 
 pub fn point_out(line_number: Int, mistake: Mistake) -> Text {
   what: Text = match mistake {
@@ -78,7 +46,7 @@ pub fn caption_of(piece: Composition, given: HeadStart? = none) -> Text {
 pub fn walkthrough(piece: Composition, given: HeadStart? = none) -> Text {
   var text = "{caption_of(piece, given)}\n\n", steps = piece.steps[..], given_count = 0
   if given is some(start) {
-    text.add("Given: {breaths([start.turn])} goes {describe(start.breath)}.\n\n")
+    text.add("Given: {breaths([start.turn])} goes {write_route(start.breath)}.\n\n")
     steps = start.steps[..]
     given_count = 1
   }
@@ -89,7 +57,7 @@ pub fn walkthrough(piece: Composition, given: HeadStart? = none) -> Text {
   }
 
   text.add("\nThat leaves one route for each breath:\n")
-  for turn, breath in piece.answer { text.add("  {ordinal(turn)}: {describe(breath)}\n") }
+  for turn, breath in piece.answer { text.add("  {write_settled(turn, breath)}\n") }
   text
 }
 
@@ -129,7 +97,8 @@ fn explain(puzzle: Puzzle, earlier: [Step], step: Step) -> Text {
       "To melt {layers(puzzle, chamber)}, {breaths(turns)} must cross it."
     :used_up(chamber, turns) =>
       "Other breaths melt {layers(puzzle, chamber)}, so {breaths(turns)} can't cross it."
-    :only_route(turn, route) => "One route is left for {breaths([turn])}: {describe(route.breath)}."
+    :only_route(turn, route) =>
+      "One route is left for {breaths([turn])}: {write_route(route.breath)}."
     :squeak(turn, routes, hole) => "The {ordinal(turn)} breath goes {choices(routes)}. So earlier breaths wore {either(hole)} through, and no later one crosses it."
     :fork(turn, routes, crosses, misses) => {
       var facts = List<Text>()
@@ -138,14 +107,12 @@ fn explain(puzzle: Puzzle, earlier: [Step], step: Step) -> Text {
       whichever = if routes.size == 2 { "Either way" } else { "In each case" }
       "The {ordinal(turn)} breath goes {choices(routes)}. {whichever}, it {facts.join(", and ")}."
     }
-    :clash(turn, route, other, routes, places) => "The {ordinal(other)} breath goes {choices(routes)}. The ice at {listed(places.names(), "and")} allows none of that if the {ordinal(turn)} goes {describe(route.breath)}, so strike that route."
+    :clash(turn, route, other, routes, places) => "The {ordinal(other)} breath goes {choices(routes)}. The ice at {listed(places.names(), "and")} allows none of that if the {ordinal(turn)} goes {write_route(route.breath)}, so strike that route."
     :marked(mark) => write_mark(mark)
   }
 }
 
-fn describe(breath: Breath) -> Text { "{route_letters(breath)} to {way_out(breath)}" }
-
-fn choices(routes: [Route]) -> Text { listed(routes.map(route => describe(route.breath)), "or") }
+fn choices(routes: [Route]) -> Text { listed(routes.map(route => write_route(route.breath)), "or") }
 
 fn either(chambers: Chambers) -> Text { listed(chambers.names(), "or") }
 
