@@ -3,13 +3,13 @@ import cores
 import io
 import markup
 import ./composer { Composition, Number, compose }
+import ./replies
 import ./rules { Puzzle }
 import ./sameness { are_same }
 import ./selection { Count, Entry, Selection, are_all_different }
 import ./sheets
 import ./solver { Grade }
 import ./sound
-import ./wording
 
 // How many puzzles are handed to the processor's cores at a time.
 const batch_size = 16
@@ -84,7 +84,7 @@ fn save_puzzle(folder: Path, piece: Composition) {
   name = name_of(piece.grade, piece.number)
   io.save("{folder}/{name}.svg", sheets.puzzle_sheet_of(piece))
   io.save("{folder}/{name}-answer.svg", sheets.answer_sheet_of(piece))
-  io.save("{folder}/{name}-steps.txt", wording.walkthrough(piece))
+  io.save("{folder}/{name}-steps.txt", replies.walkthrough(piece))
   io.save("{folder}/{name}.wav", sound.record(piece.puzzle.notes))
 }
 

@@ -12,7 +12,11 @@ import ./referee { is_sound }
 import ./rules { Puzzle, solves }
 import ./solver { Step, step_after }
 
-pub type Hint = mistake(line_number: Int, Mistake) | solved | step(Step, additions: List<Mark>)
+pub type Hint =
+  | mistake(line_number: Int, Mistake)
+  | solved
+  // `known` has the player's marks, which the step rests on.
+  | step(known: List<Step>, Step, additions: List<Mark>)
 
 spec fn are_right(piece: Composition, lines: [Line]) -> Bool {
   every line in lines { is_right(piece.puzzle, piece.answer, line.mark) }
@@ -49,12 +53,14 @@ pub fn hint_for(piece: Composition, lines: [Line]) -> Hint {
       }
     })
 
-  claim if result is :step(step, _) {
-    follows(piece.puzzle, as_marked(lines), step) and is_allowed(step, piece.grade)
+  claim if result is :step(known, step, _) {
+    known == as_marked(lines)
+      and follows(piece.puzzle, known, step)
+      and is_allowed(step, piece.grade)
   }
 
   // Pasting a hint's marks always gets the player further, and never earns them the blame.
-  claim if result is :step(_, additions) {
+  claim if result is :step(_, _, additions) {
     additions.size > 0 and every mark in additions {
       is_news(lines, mark) and is_right(piece.puzzle, piece.answer, mark)
     }
@@ -86,7 +92,7 @@ pub fn hint_for(piece: Composition, lines: [Line]) -> Hint {
     if mistake_in(puzzle, answer, mark) is not none { panic("the hint is mistaken") }
   }
 
-  :step(step, additions)
+  :step(known, step, additions)
 }
 
 fn is_new(known: [Step], mark: Mark) -> Bool {

@@ -8,13 +8,12 @@ import ./marks { Finding }
 import ./notation { write_mark }
 import ./numbers { numbers_below }
 import ./pencil { read_marks, read_turn }
+import ./replies { walkthrough, write_hint }
 import ./routes { routes_of_length }
 import ./solver { Grade }
-import ./wording { walkthrough, write_hint }
 
 fn ask(piece: Composition, marks: Str) -> Text {
-  lines = read_marks(piece.puzzle, marks)
-  write_hint(piece.puzzle, lines, hint_for(piece, lines))
+  write_hint(piece.puzzle, hint_for(piece, read_marks(piece.puzzle, marks)))
 }
 
 fn ask_medium_7(marks: Str) -> Text { ask(piece_of(printed(:medium, 7)), marks) }

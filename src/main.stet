@@ -5,11 +5,11 @@ import ./composer { Composition, Number, compose }
 import ./head_start { HeadStart, NoSuchBreath, give }
 import ./hints { hint_for }
 import ./pencil { Refusal, read_marks }
+import ./replies
 import ./selection { Count, max_count }
 import ./sheets
 import ./solver { Grade }
 import ./sound
-import ./wording
 
 // Makes printable logic puzzles about a solo that melts an ice trumpet. GRADE is easy, medium or
 // hard, NUMBER is any number from 1 up, and the same two always give the same puzzle. To start
@@ -54,14 +54,14 @@ fn run(command: Command) {
       deliver(output, sheets.answer_sheet_of(compose(grade, number)))
     :steps(grade, number, start, output) => {
       piece = compose(grade, number)
-      deliver(output, wording.walkthrough(piece, start.breath_of(piece)))
+      deliver(output, replies.walkthrough(piece, start.breath_of(piece)))
     }
     :sound(grade, number, output) =>
       deliver(output, sound.record(compose(grade, number).puzzle.notes))
     :hint(grade, number, output) => {
       piece = compose(grade, number)
       lines = read_marks(piece.puzzle, io.read_stdin())
-      deliver(output, wording.write_hint(piece.puzzle, lines, hint_for(piece, lines)))
+      deliver(output, replies.write_hint(piece.puzzle, hint_for(piece, lines)))
     }
   }
 }

@@ -31,7 +31,7 @@ test "each command makes its own thing, for the grade and number that it's given
     ("puzzle easy 2", sheets.puzzle_sheet_of(piece).into_bytes()),
     ("puzzle easy 2 --given 4TH", sheets.puzzle_sheet_of(piece, give(piece, "4th")).into_bytes()),
     ("answer easy 2", sheets.answer_sheet_of(piece).into_bytes()),
-    ("steps easy 2", wording.walkthrough(piece).into_bytes()),
+    ("steps easy 2", replies.walkthrough(piece).into_bytes()),
     ("sound easy 2", sound.record([8, 7, 6, 4, 1])),
   )
   with_tool(() => {

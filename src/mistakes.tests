@@ -2,7 +2,7 @@ import /test/printed { printed }
 import ./helpers { each_piece, piece_of }
 import ./pencil { read_marks }
 import ./routes { routes_of_length }
-import ./wording { point_out }
+import ./sentences { point_out }
 
 // The answer to medium 7 is ABEJLPQTR-bell ABEJLPQS-bell ABDFHKNM-J ABEGMN-K ABDC-F A-B.
 fn verdict(text: Str) -> Text {

@@ -1,6 +1,7 @@
 // Lays out the printed pages.
 import colors { Color }
 import markup
+import ./captions { caption_of }
 import ./composer { Composition }
 import ./example
 import ./head_start { HeadStart }
@@ -14,7 +15,6 @@ import ./rules { Breath, Puzzle, melt }
 import ./solver { solve }
 import ./staff { draw_solo, note_place }
 import ./watercolor
-import ./wording { caption_of }
 
 pub const title = "Solo for Melting Trumpet"
 const left = 12.0

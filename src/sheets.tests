@@ -8,8 +8,8 @@ import ./molds { molds_for }
 import ./paper { Label, Paper, Shape, is_at }
 import ./pen { Lettering }
 import ./reading { DrawnHorn, DrawnNote, passages_of, read_staff, runs_along }
+import ./replies
 import ./solver { Grade, solve }
-import ./wording
 
 fn gray(color: Color) -> F64 {
   light = [color.red(), color.green(), color.blue()].map(c => colors.srgb_to_linear(F64(c) / 255.0))
@@ -554,7 +554,7 @@ test "a caption says which grade is left, where the given breath leaves an easie
   piece = piece_of(printed(grade, 7))
   start = give(piece, name)
   expect Paper(puzzle_sheet_of(piece, start)).labels[1].words == caption
-  expect wording.walkthrough(piece, start).lines()[0] == caption
+  expect replies.walkthrough(piece, start).lines()[0] == caption
 }
 
 test "a caption's last grade is the easiest that finishes the puzzle from what's on its sheet" {
@@ -567,7 +567,7 @@ test "a caption's last grade is the easiest that finishes the puzzle from what's
   expect grades.first() == piece.grade and grades.last() == needed
 
   // The steps have the same caption, and the hardest of them is marked with that grade.
-  text = wording.walkthrough(piece, start)
+  text = replies.walkthrough(piece, start)
   expect text.lines()[0] == caption
   expect (Grade.all.last_where(grade => text.contains(". ({grade}) ")) else :easy) == needed
 }

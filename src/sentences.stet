@@ -1,16 +1,15 @@
-// Puts breaths, marks, mistakes and deductions into words.
+// Puts a mistake or a step into words.
 import ./chambers { Chambers }
-import ./composer { Composition }
 import ./deductions { must_miss }
-import ./head_start { HeadStart }
-import ./hints { Hint }
 import ./horn { chamber_name }
 import ./mistakes { Mistake, Place }
-import ./notation { ordinal, write_mark, write_route, write_settled }
+import ./notation { ordinal, write_mark, write_route }
 import ./notebook { Route }
-import ./pencil { Line }
 import ./rules { Puzzle }
 import ./solver { Step }
+
+// "Anything but" adds two words to a sentence, so it has to save more letters than that.
+const anything_but_cost = 2
 
 pub fn point_out(line_number: Int, mistake: Mistake) -> Text {
   what: Text = match mistake {
@@ -32,65 +31,11 @@ fn place_name(place: Place) -> Str {
   }
 }
 
-pub fn caption_of(piece: Composition, given: HeadStart? = none) -> Text {
-  ending: Text = match given {
-    none => ""
-    some(start) if start.grade == piece.grade => " · {ordinal(start.turn)} breath given"
-    some(start) => " · {start.grade} with {breaths([start.turn])} given"
-  }
-
-  "No. {piece.number} · {piece.grade} · {piece.horn_name}{ending}"
-}
-
-// The whole chain of reasoning, a line for each step, so that a stuck player can read just enough.
-pub fn walkthrough(piece: Composition, given: HeadStart? = none) -> Text {
-  var text = "{caption_of(piece, given)}\n\n", steps = piece.steps[..], given_count = 0
-  if given is some(start) {
-    text.add("Given: {breaths([start.turn])} goes {write_route(start.breath)}.\n\n")
-    steps = start.steps[..]
-    given_count = 1
-  }
-
-  for at in given_count..steps.size {
-    sentence = with_grade(piece.puzzle, steps[..at], steps[at])
-    text.add("{"{at - given_count + 1}".pad_start(2)}. {sentence}\n")
-  }
-
-  text.add("\nThat leaves one route for each breath:\n")
-  for turn, breath in piece.answer { text.add("  {write_settled(turn, breath)}\n") }
-  text
-}
-
-// `lines` are the marks that the hint was chosen for.
-pub fn write_hint(puzzle: Puzzle, lines: [Line], hint: Hint) -> Text {
-  match hint {
-    :mistake(line_number, mistake) => "{point_out(line_number, mistake)}\n"
-    :solved => "Solved.\n"
-    :step(step, additions) => {
-      known = lines.map(line => Step.marked(line.mark))
-      var text = "{with_grade(puzzle, known, step)}\n"
-      for mark in additions { text.add("{write_mark(mark)}\n") }
-      text
-    }
-  }
-}
-
-fn with_grade(puzzle: Puzzle, earlier: [Step], step: Step) -> Text {
-  label = if step.grade() is :easy { "" } else { "({step.grade()}) " }
-  "{label}{explain(puzzle, earlier, step)}"
-}
-
-fn explain(puzzle: Puzzle, earlier: [Step], step: Step) -> Text {
+// `earlier` has all that the player knows before this step.
+pub fn explain(puzzle: Puzzle, earlier: [Step], step: Step) -> Text {
   match step {
     :too_far(turn, chambers) => {
-      rest = Chambers.matching(puzzle.horn.size(), chamber => not chambers.has(chamber))
-      where_to = if rest.size() + 2 < chambers.size() {
-        missed = Chambers.matching(puzzle.horn.size(), chamber => must_miss(earlier, turn, chamber))
-        "anything but {either(rest.minus(missed))}"
-      } else {
-        either(chambers)
-      }
-
+      where_to = out_of_reach(puzzle, earlier, turn, chambers)
       "With a note of {puzzle.notes[turn]}, {breaths([turn])} can't get to {where_to} and out again."
     }
     :needs_all(chamber, turns) =>
@@ -110,6 +55,15 @@ fn explain(puzzle: Puzzle, earlier: [Step], step: Step) -> Text {
     :clash(turn, route, other, routes, places) => "The {ordinal(other)} breath goes {choices(routes)}. The ice at {listed(places.names(), "and")} allows none of that if the {ordinal(turn)} goes {write_route(route.breath)}, so strike that route."
     :marked(mark) => write_mark(mark)
   }
+}
+
+// Names these chambers, or else those that the breath may still cross, if that's much shorter.
+fn out_of_reach(puzzle: Puzzle, earlier: [Step], turn: Int, chambers: Chambers) -> Text {
+  rest = Chambers.matching(puzzle.horn.size(), chamber => not chambers.has(chamber))
+  if chambers.size() - rest.size() <= anything_but_cost { return either(chambers) }
+
+  missed = Chambers.matching(puzzle.horn.size(), chamber => must_miss(earlier, turn, chamber))
+  "anything but {either(rest.minus(missed))}"
 }
 
 fn choices(routes: [Route]) -> Text { listed(routes.map(route => write_route(route.breath)), "or") }

@@ -1,5 +1,5 @@
 import /test/printed { printed }
-import ./helpers { bare_route, bare_routes, comb, each_piece, marked, puzzle_of, solo, stub }
+import ./helpers { bare_route, bare_routes, comb, each_piece, marked, puzzle_of, stub }
 import ./solver { solve }
 
 fn words(step: Step) -> Text { explain(puzzle_of(stub, [3, 2, 2, 1], [4, 3, 1]), [], step) }
@@ -34,57 +34,6 @@ test "what's already missed shortens that list, but never turns one around" {
     == "With a note of 2, the 1st breath can't get to anything but A or B and out again."
   expect explain(puzzle, earlier, :too_far(0, Chambers.of([3, 4, 5, 6, 7, 8])))
     == "With a note of 2, the 1st breath can't get to D, E, F, G, H or J and out again."
-}
-
-test "a walkthrough has its caption, its steps and the answer" {
-  puzzle = puzzle_of(stub, [3, 2, 2, 1], [4, 3, 1])
-  piece = Composition {
-    grade: :easy,
-    number: 3,
-    horn_name: "Stub",
-    puzzle,
-    answer: solo("ABCD-bell ABC-D A-B"),
-    steps: solve(puzzle, :easy).steps,
-  }
-
-  expect walkthrough(piece) == """
-    No. 3 · easy · Stub
-
-     1. To melt A's 3 layers, the 1st, 2nd and 3rd breaths must cross it.
-     2. With a note of 1, the 3rd breath can't get to B, C or D and out again.
-     3. To melt B's 2 layers, the 1st and 2nd breaths must cross it.
-     4. To melt C's 2 layers, the 1st and 2nd breaths must cross it.
-     5. One route is left for the 2nd breath: ABC to hole D.
-     6. To melt D's 1 layer, the 1st breath must cross it.
-
-    That leaves one route for each breath:
-      1st: ABCD to the bell
-      2nd: ABC to hole D
-      3rd: A to hole B
-
-    """
-}
-
-test "a walkthrough leaves out no step, keeps their order, and marks the harder ones" {
-  piece = each_piece()
-  [_, steps, ending] = walkthrough(piece).split_text("\n\n").list() else panic("not three parts")
-  expect steps.lines().size == piece.steps.size
-  for at, line in steps.lines() {
-    mark = match piece.steps[at] {
-      :squeak(_, _, _) | :fork(_, _, _, _) => "(medium) "
-      :clash(_, _, _, _, _) => "(hard) "
-      else => ""
-    }
-
-    expect line.trim()
-      == "{at + 1}. {mark}{explain(piece.puzzle, piece.steps[..at], piece.steps[at])}"
-  }
-
-  routes = ending.lines()[1..].map(line => {
-    "{line.words().get(1) else ""}-{line.words().last() else ""}"
-  })
-
-  expect solo(routes.join(" ")) == piece.answer
 }
 
 // What a sentence names, in order: its ordinals, numbers, chambers, routes and bells.
