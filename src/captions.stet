@@ -3,12 +3,9 @@ import ./composer { Composition }
 import ./head_start { HeadStart }
 import ./notation { ordinal }
 
-pub fn caption_of(piece: Composition, given: HeadStart? = none) -> Text {
-  ending: Text = match given {
-    none => ""
-    some(start) if start.grade == piece.grade => " · {ordinal(start.turn)} breath given"
-    some(start) => " · {start.grade} with the {ordinal(start.turn)} breath given"
-  }
-
-  "No. {piece.number} · {piece.grade} · {piece.horn_name}{ending}"
+pub fn caption_of(piece: Composition, head_start: HeadStart? = none) -> Text {
+  caption = "No. {piece.number} · {piece.grade} · {piece.horn_name}"
+  start = head_start else return caption
+  grade_left = if start.grade == piece.grade { "" } else { "{start.grade} with the " }
+  "{caption} · {grade_left}{ordinal(start.given.turn)} breath given"
 }

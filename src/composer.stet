@@ -63,10 +63,10 @@ pub fn compose(grade: Grade, number: Number) -> Composition uses nothing {
     if solves(result.puzzle, other) { other == result.answer }
   }
 
-  claim works_out(result.puzzle, result.steps, grade)
+  claim works_out(result.puzzle, result.steps, grade, premises: [])
   claim every easier: Grade {
     every other: List<Step> {
-      if Int(easier) < Int(grade) { not works_out(result.puzzle, other, easier) }
+      if Int(easier) < Int(grade) { not works_out(result.puzzle, other, easier, premises: []) }
     }
   }
 

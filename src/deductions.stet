@@ -6,19 +6,13 @@ import ./notebook { Route }
 import ./rules { Breath, Puzzle, is_route }
 import ./solver { Grade, Step }
 
-// Each step follows from those before it, none is harder than `limit`, and they settle every
-// breath.
-pub spec fn works_out(puzzle: Puzzle, steps: [Step], limit: Grade) -> Bool {
-  works_out_from(puzzle, steps, limit, given_count: 0)
-}
-
-// The same, but the first `given_count` steps are where the player starts, so they needn't follow.
-pub spec fn works_out_from(puzzle: Puzzle, steps: [Step], limit: Grade, given_count: Int) -> Bool {
+// Each step follows from the premises and the steps before it, none is harder than `limit`, and
+// they settle every breath. The premises are where the player starts, so they needn't follow.
+pub spec fn works_out(puzzle: Puzzle, steps: [Step], limit: Grade, premises: [Step]) -> Bool {
+  if premises.size + steps.size > Size.max_items() { return false }  // No list holds more.
   (every at, step in steps {
-    if at >= given_count {
-      follows(puzzle, steps[..at], step) and is_allowed(step, limit)
-    }
-  }) and (every turn in 0..puzzle.notes.size { is_settled(puzzle, steps, turn) })
+    follows(puzzle, premises + steps[..at], step) and is_allowed(step, limit)
+  }) and (every turn in 0..puzzle.notes.size { is_settled(puzzle, premises + steps, turn) })
 }
 
 // The table in README.md.

@@ -2,32 +2,26 @@
 // a point at which they have nothing to add, and no chain of them can get past such a point.
 import ./deductions {
   End, could_be_hole, fewest_crossings, follows, is_allowed, is_in_reach, is_left, is_near, is_turn,
-  lists_all, most_crossings, must_cross, must_miss, says_crosses, says_misses, works_out_from,
+  lists_all, most_crossings, must_cross, must_miss, says_crosses, says_misses, works_out,
 }
 import ./notebook { Route }
 import ./referee { count_crossings, in_reach, routes_left }
 import ./rules { Breath, Puzzle }
 import ./solver { Grade, Step }
 
-// The player starts from the first `given_count` steps. The rest only suggest where to look: just
-// before the first of them that's of this grade.
-pub fn needs_its_grade(puzzle: Puzzle, steps: [Step], grade: Grade, given_count: Size = 0) -> Bool {
-  require given_count <= steps.size
+// The player starts from the premises, or from just some of them. The steps only suggest where to
+// look: just before the first of them that's of this grade.
+pub fn needs_its_grade(puzzle: Puzzle, steps: [Step], grade: Grade, premises: [Step] = []) -> Bool {
   claim if result {
     every easier: Grade {
-      every other: List<Step> {
-        if Int(easier) < Int(grade) and starts_within(other, given_count, steps[..given_count]) {
-          not works_out_from(puzzle, other, easier, given_count)
-        }
-      }
+      if Int(easier) < Int(grade) { never_works_out(puzzle, easier, premises) }
     }
   }
 
   if grade is :easy { return true }
   limit: Grade = if grade is :hard { :medium } else { :easy }
-  first_harder =
-    steps[given_count..].find_where(step => not is_allowed(step, limit)) else return false
-  known = steps[..given_count + first_harder]
+  first_harder = steps.find_where(step => not is_allowed(step, limit)) else return false
+  known = premises + steps[..first_harder]
 
   left = List.filled_by(puzzle.notes.size, turn => routes_left(puzzle, known, turn))
   open_turn = left.find_where(routes => routes.size >= 2) else return false
@@ -47,27 +41,32 @@ pub fn needs_its_grade(puzzle: Puzzle, steps: [Step], grade: Grade, given_count:
 
   // Any other chain only ever learns what's known here, so it's left with these two routes too.
   prove is_stuck(puzzle, known, limit)
-  prove every other: List<Step> {
-    if starts_within(other, given_count, known) {
-      not works_out_from(puzzle, other, limit, given_count)
+  prove every start: List<Step> {
+    every other: List<Step> {
+      if is_among(start, known) { not works_out(puzzle, other, limit, start) }
     }
   } by {
-    if works_out_from(puzzle, other, limit, given_count) {
-      stays_behind(puzzle, known, limit, other, other.size)
-      leaves_more(puzzle, known, other)
-      prove is_left(puzzle, other, open_turn, left[open_turn][0])
-      prove is_left(puzzle, other, open_turn, left[open_turn][1])
+    if is_among(start, known) and works_out(puzzle, other, limit, start) {
+      stays_behind(puzzle, known, limit, start, other, other.size)
+      leaves_more(puzzle, known, start + other)
+      prove is_left(puzzle, start + other, open_turn, left[open_turn][0])
+      prove is_left(puzzle, start + other, open_turn, left[open_turn][1])
     }
   }
 
   true
 }
 
-// Whether `other` takes nothing as given but some of these steps.
-spec fn starts_within(other: [Step], given_count: Int, steps: [Step]) -> Bool {
-  every at, step in other {
-    if at < given_count { steps.has(step) }
+spec fn never_works_out(puzzle: Puzzle, limit: Grade, premises: [Step]) -> Bool {
+  every start: List<Step> {
+    every other: List<Step> {
+      if is_among(start, premises) { not works_out(puzzle, other, limit, start) }
+    }
   }
+}
+
+spec fn is_among(few: [Step], steps: [Step]) -> Bool {
+  every step in few { steps.has(step) }
 }
 
 // Whether no deduction up to `limit` could add a mark for this breath and this chamber.
@@ -150,19 +149,21 @@ spec fn is_behind(puzzle: Puzzle, known: [Step], other: [Step]) -> Bool {
   every step in other { known.has(step) or is_old_news(puzzle, known, step) }
 }
 
-proof fn stays_behind(puzzle: Puzzle, known: [Step], limit: Grade, other: [Step], count: Int) {
+proof fn stays_behind(
+  puzzle: Puzzle,
+  known: [Step],
+  limit: Grade,
+  start: [Step],
+  other: [Step],
+  count: Int,
+) {
   require is_stuck(puzzle, known, limit), limit is not :hard, 0 <= count <= other.size
-  require every at, step in other {
-    known.has(step) or (follows(puzzle, other[..at], step) and is_allowed(step, limit))
-  }
-
-  claim is_behind(puzzle, known, other[..count])
+  require is_among(start, known), works_out(puzzle, other, limit, start)
+  claim is_behind(puzzle, known, start + other[..count])
 
   if count > 0 {
-    stays_behind(puzzle, known, limit, other, count - 1)
-    if not known.has(other[count - 1]) {
-      still_follows(puzzle, known, other[..count - 1], other[count - 1])
-    }
+    stays_behind(puzzle, known, limit, start, other, count - 1)
+    still_follows(puzzle, known, start + other[..count - 1], other[count - 1])
   }
 }
 

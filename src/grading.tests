@@ -30,8 +30,8 @@ test "from a given breath, refuses any grade that's harder than the one that's l
   start = HeadStart(piece, each(0..piece.answer.size))
 
   // The whole puzzle's steps still follow, but their hardest may no longer be needed.
-  steps = each(start.steps, start.steps[..1] + piece.steps)
+  steps = each(start.steps, piece.steps)
   for harder in Grade.all[Int(start.grade) + 1..] {
-    expect not needs_its_grade(piece.puzzle, steps, harder, given_count: 1)
+    expect not needs_its_grade(piece.puzzle, steps, harder, start.given.premises())
   }
 }

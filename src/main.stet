@@ -48,13 +48,13 @@ fn run(command: Command) {
     :example(output) => deliver(output, sheets.example_sheet())
     :puzzle(grade, number, start, output) => {
       piece = compose(grade, number)
-      deliver(output, sheets.puzzle_sheet_of(piece, start.breath_of(piece)))
+      deliver(output, sheets.puzzle_sheet_of(piece, start.head_start(piece)))
     }
     :answer(grade, number, output) =>
       deliver(output, sheets.answer_sheet_of(compose(grade, number)))
     :steps(grade, number, start, output) => {
       piece = compose(grade, number)
-      deliver(output, replies.walkthrough(piece, start.breath_of(piece)))
+      deliver(output, replies.walkthrough(piece, start.head_start(piece)))
     }
     :sound(grade, number, output) =>
       deliver(output, sound.record(compose(grade, number).puzzle.notes))
@@ -66,7 +66,7 @@ fn run(command: Command) {
   }
 }
 
-fn Start.breath_of(self, piece: Composition) -> HeadStart? { give(piece, try @given) }
+fn Start.head_start(self, piece: Composition) -> HeadStart? { give(piece, try @given) }
 
 fn deliver(output: Output, contents: [u8]) {
   io.save_or_print(output.out?.path(), add => add(contents))

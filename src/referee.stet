@@ -3,7 +3,7 @@
 import ./deductions {
   End, conflict, could_be_hole, fewest_crossings, follows, is_allowed, is_beside, is_in_reach,
   is_left, is_near, is_turn, lists_all, most_crossings, must_cross, must_miss, names, strikes,
-  works_out_from,
+  works_out,
 }
 import ./notebook { Route }
 import ./numbers { numbers_below }
@@ -14,16 +14,19 @@ import ./solver { Grade, Step }
 // No deduction looks at a breath that has more routes than this.
 const most_routes = 4
 
-pub fn needs_no_guess(puzzle: Puzzle, steps: [Step], limit: Grade, given_count: Int = 0) -> Bool {
-  claim if result { works_out_from(puzzle, steps, limit, given_count) }
+pub fn needs_no_guess(puzzle: Puzzle, steps: [Step], limit: Grade, premises: [Step] = []) -> Bool {
+  claim if result { works_out(puzzle, steps, limit, premises) }
 
+  var known = copy premises
   for at, step in steps {
-    if at < given_count { continue }
-    if not is_allowed(step, limit) or not is_sound(puzzle, steps[..at], step) { return false }
+    invariant known == premises + steps[..at]
+
+    if not is_allowed(step, limit) or not is_sound(puzzle, known, step) { return false }
+    known.push(step)
   }
 
   for turn in 0..puzzle.notes.size {
-    if routes_left(puzzle, steps, turn).size > 1 { return false }
+    if routes_left(puzzle, known, turn).size > 1 { return false }
   }
 
   true

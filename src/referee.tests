@@ -71,10 +71,11 @@ test "refuses a lucky guess of any kind" {
   expect not is_sound(puzzle, [], guess)
 }
 
-test "takes just the given steps on trust, and still wants every breath settled" {
+test "takes just the premises on trust, and still wants every breath settled" {
   puzzle = puzzle_of(stub, [3, 2, 2, 1], [4, 3, 1])
   marks = marked(puzzle, "1st: ABCD to the bell\n3rd: A to hole B\n2nd: ABC to hole D")
-  expect needs_no_guess(puzzle, marks, :easy, given_count: 3)
-  expect not needs_no_guess(puzzle, marks, :easy, given_count: each(0..3))
-  expect not needs_no_guess(puzzle, marks[..2], :easy, given_count: 2)
+  trusted = each(0..3)
+  expect needs_no_guess(puzzle, [], :easy, premises: marks)
+  expect not needs_no_guess(puzzle, marks[trusted..], :easy, premises: marks[..trusted])
+  expect not needs_no_guess(puzzle, [], :easy, premises: marks[..2])
 }

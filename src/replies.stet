@@ -1,7 +1,7 @@
 // All that `steps` and `hint` print.
 import ./captions { caption_of }
 import ./composer { Composition }
-import ./head_start { HeadStart }
+import ./head_start { GivenBreath, HeadStart }
 import ./hints { Hint }
 import ./notation { ordinal, write_mark, write_route, write_settled }
 import ./rules { Puzzle }
@@ -9,21 +9,30 @@ import ./sentences { explain, point_out }
 import ./solver { Step }
 
 // The whole chain of reasoning, a line for each step, so that a stuck player can read just enough.
-pub fn walkthrough(piece: Composition, given: HeadStart? = none) -> Text {
-  var text = "{caption_of(piece, given)}\n\n", steps = piece.steps[..], given_count = 0
-  if given is some(start) {
-    text.add("Given: the {ordinal(start.turn)} breath goes {write_route(start.breath)}.\n\n")
-    steps = start.steps[..]
-    given_count = 1
+pub fn walkthrough(piece: Composition, head_start: HeadStart? = none) -> Text {
+  reasoning = match head_start {
+    none => numbered(piece.puzzle, piece.steps)
+    some(start) =>
+      announce(start.given) + numbered(piece.puzzle, start.steps, start.given.premises())
   }
 
-  for at in given_count..steps.size {
-    sentence = with_grade(piece.puzzle, steps[..at], steps[at])
-    text.add("{"{at - given_count + 1}".pad_start(2)}. {sentence}\n")
-  }
-
-  text.add("\nThat leaves one route for each breath:\n")
+  var text =
+    "{caption_of(piece, head_start)}\n\n{reasoning}\nThat leaves one route for each breath:\n"
   for turn, breath in piece.answer { text.add("  {write_settled(turn, breath)}\n") }
+  text
+}
+
+fn announce(given: GivenBreath) -> Text {
+  "Given: the {ordinal(given.turn)} breath goes {write_route(given.breath)}.\n\n"
+}
+
+fn numbered(puzzle: Puzzle, steps: [Step], premises: [Step] = []) -> Text {
+  var text = "", known = copy premises
+  for at, step in steps {
+    text.add("{"{at + 1}".pad_start(2)}. {with_grade(puzzle, known, step)}\n")
+    known.push(step)
+  }
+
   text
 }
 

@@ -4,7 +4,7 @@ import markup
 import ./captions { caption_of }
 import ./composer { Composition }
 import ./example
-import ./head_start { HeadStart }
+import ./head_start { GivenBreath, HeadStart }
 import ./horn { Horn }
 import ./horn_art {
   Placement, draw_blank_horn, draw_breath, draw_traced_horn, draw_whole_horn, faint_wall,
@@ -45,43 +45,45 @@ const rules_in_brief: List<Text> = [
   "The final note uses up the last ice. There is one solution, and no need to guess.",
 ]
 
-pub fn puzzle_sheet_of(piece: Composition, given: HeadStart? = none) -> Text {
-  puzzle_sheet(
-    caption_of(piece, given),
-    piece.puzzle,
-    given.map(start => (start.turn, start.breath)),
-  )
+pub fn puzzle_sheet_of(piece: Composition, head_start: HeadStart? = none) -> Text {
+  puzzle_sheet(caption_of(piece, head_start), piece.puzzle, head_start?.given)
 }
 
 // This takes just the puzzle and any given breath, so that it can't give the rest away.
-fn puzzle_sheet(caption: Str, puzzle: Puzzle, given: (Int, Breath)? = none) -> Text {
+fn puzzle_sheet(caption: Str, puzzle: Puzzle, given: GivenBreath? = none) -> Text {
   require puzzle.notes.size <= panel_count
 
-  var parts: List<Html> = [
+  panels = List.filled_by(panel_count, turn => match given {
+    some(drawn) if drawn.turn == turn => given_panel(puzzle.horn, drawn)
+    else => blank_panel(puzzle, turn)
+  })
+
+  page("{title}, {caption}", [
     heading(caption),
     draw_whole_horn(puzzle.horn, puzzle.thickness, horn_frame),
     draw_solo(puzzle.notes, staff_frame),
-  ]
+    Html.join(panels),
+    closing_words("How to play", rules_in_brief),
+  ])
+}
 
-  for turn in 0..panel_count {
-    if given is some((given_turn, breath)) and given_turn == turn {
-      parts.push(panel_label(write_settled(turn, breath), panel(turn)))
-      parts.push(draw_traced_horn(puzzle.horn, breath, under_label(panel(turn))))
-      continue
-    }
-
-    label = if puzzle.notes.get(turn) is some(note) {
-      "{ordinal(turn)} breath: {note.with_noun("chamber", "chambers")}"
-    } else {
-      "spare"
-    }
-
-    parts.push(panel_label(label, panel(turn)))
-    parts.push(draw_blank_horn(puzzle.horn, under_label(panel(turn))))
+fn blank_panel(puzzle: Puzzle, turn: Int) -> Html {
+  label = if puzzle.notes.get(turn) is some(note) {
+    "{ordinal(turn)} breath: {note.with_noun("chamber", "chambers")}"
+  } else {
+    "spare"
   }
 
-  parts.push(closing_words("How to play", rules_in_brief))
-  page("{title}, {caption}", parts)
+  frame = panel(turn)
+  Html.join([panel_label(label, frame), draw_blank_horn(puzzle.horn, under_label(frame))])
+}
+
+fn given_panel(horn: Horn, given: GivenBreath) -> Html {
+  frame = panel(given.turn)
+  Html.join([
+    panel_label(write_settled(given.turn, given.breath), frame),
+    draw_traced_horn(horn, given.breath, under_label(frame)),
+  ])
 }
 
 const how_to_read: List<Text> = [

@@ -429,14 +429,14 @@ fn each_head_start() -> (Composition, HeadStart) {
   piece = each_piece()
   turn = each(0..piece.answer.size)
   start = give(piece, word(ordinals, turn))
-  expect start.turn == turn
+  expect start.given.turn == turn
   (piece, start)
 }
 
 test "a given breath's small horn shows its own route and way out, and no other hole" {
   set_time_limit(120s)
   (piece, start) = each_head_start()
-  (turn, breath) = (start.turn, piece.answer[start.turn])
+  (turn, breath) = (start.given.turn, piece.answer[start.given.turn])
   paper = Paper(puzzle_sheet_of(piece, start)).within(panel(turn))
   drawn = expect_horn(paper, piece.puzzle.horn, at => word(letters, at))
   expect_route_label(paper, breath, turn)
@@ -472,7 +472,7 @@ test "a given route and all of its horn's letters are clear in gray" {
   set_time_limit(120s)
   (piece, start) = each_head_start()
   sheet = Paper(puzzle_sheet_of(piece, start))
-  paper = sheet.within(panel(start.turn))
+  paper = sheet.within(panel(start.given.turn))
   white = color_named("#ffffff")
 
   // It's the band's edges and its arrow that have to show, against the band and the bare paper.
@@ -514,11 +514,11 @@ test "a given breath changes just the caption and its own small horn" {
   (piece, start) = each_head_start()
   caption = "No. {piece.number} · {piece.grade} · {piece.horn_name}"
   grade_left = if start.grade == piece.grade { "" } else { "{start.grade} with the " }
-  ending = " · {grade_left}{word(ordinals, start.turn)} breath given"
+  ending = " · {grade_left}{word(ordinals, start.given.turn)} breath given"
   sheet = puzzle_sheet_of(piece, start)
   expect Paper(sheet).labels[1].words == caption + ending
-  expect lines_outside(sheet.replace(ending, ""), panel(start.turn))
-    == lines_outside(puzzle_sheet_of(piece), panel(start.turn))
+  expect lines_outside(sheet.replace(ending, ""), panel(start.given.turn))
+    == lines_outside(puzzle_sheet_of(piece), panel(start.given.turn))
 }
 
 test "a sheet with a given breath is the same whatever the other breaths and the steps are" {
@@ -562,7 +562,7 @@ test "a caption's last grade is the easiest that finishes the puzzle from what's
   (piece, start) = each_head_start()
   caption = Paper(puzzle_sheet_of(piece, start)).labels[1].words
   grades = caption.words().filter_map(name => Grade.from_name(name))
-  mark = marked(piece.puzzle, write_settled(start.turn, piece.answer[start.turn]))
+  mark = marked(piece.puzzle, write_settled(start.given.turn, piece.answer[start.given.turn]))
   needed = Grade.all.first_where(limit => solve(piece.puzzle, limit, mark).answer == piece.answer)
   expect grades.first() == piece.grade and grades.last() == needed
 

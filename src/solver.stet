@@ -46,11 +46,12 @@ pub fn Attempt.grade(self) -> Grade {
   @steps.map(step => step.grade()).max_by(grade => Int(grade)) else :easy
 }
 
-// Uses no deduction that's harder than `limit`. Its steps begin with any that are already `known`.
-pub fn solve(puzzle: Puzzle, limit: Grade, known: [Step] = []) -> Attempt {
+// Uses no deduction that's harder than `limit`. It starts from the premises, and its steps leave
+// them out.
+pub fn solve(puzzle: Puzzle, limit: Grade, premises: [Step] = []) -> Attempt {
   atlas = Atlas(puzzle.horn)
-  var notebook = Notebook(puzzle), steps = copy known
-  for step in known { apply(edit notebook, atlas, step) }
+  var notebook = Notebook(puzzle), steps = List<Step>()
+  for step in premises { apply(edit notebook, atlas, step) }
   while next_step(edit notebook, atlas, limit) is some(step) {
     apply(edit notebook, atlas, step)
     steps.push(step)

@@ -12,7 +12,7 @@ pub proof fn no_solution_is_ruled_out(puzzle: Puzzle, steps: [Step], solution: [
   require every at, step in steps { follows(puzzle, steps[..at], step) }
   claim every turn, breath in solution { is_left(puzzle, steps, turn, breath) }
 
-  chain_is_true(puzzle, steps, solution, steps.size)
+  chain_is_true(puzzle, [], steps, solution, steps.size)
   stays_left(puzzle, steps, solution)
 }
 
@@ -24,7 +24,7 @@ pub proof fn steps_never_choose(
   a: [Breath],
   b: [Breath],
 ) {
-  require works_out(puzzle, steps, limit), solves(puzzle, a), solves(puzzle, b)
+  require works_out(puzzle, steps, limit, premises: []), solves(puzzle, a), solves(puzzle, b)
   claim a == b
 
   no_solution_is_ruled_out(puzzle, steps, a)
@@ -32,19 +32,21 @@ pub proof fn steps_never_choose(
 }
 
 // Nor is a solution ruled out by starting from one of its own breaths.
-pub proof fn given_breath_is_safe(puzzle: Puzzle, steps: [Step], solution: [Breath]) {
-  require solves(puzzle, solution)
-  require steps is [:marked(mark), ..]
+pub proof fn given_breath_is_safe(
+  puzzle: Puzzle,
+  premises: [Step],
+  steps: [Step],
+  solution: [Breath],
+) {
+  require solves(puzzle, solution), premises.size + steps.size <= Size.max_items()
+  require premises is [:marked(mark)]
     and solution.get(mark.turn) is some(own)
     and mark.finding == :settled(own)
-  require every at, step in steps {
-    if at > 0 { follows(puzzle, steps[..at], step) }
-  }
+  require every at, step in steps { follows(puzzle, premises + steps[..at], step) }
+  claim every turn, breath in solution { is_left(puzzle, premises + steps, turn, breath) }
 
-  claim every turn, breath in solution { is_left(puzzle, steps, turn, breath) }
-
-  chain_is_true(puzzle, steps, solution, steps.size)
-  stays_left(puzzle, steps, solution)
+  chain_is_true(puzzle, premises, steps, solution, steps.size)
+  stays_left(puzzle, premises + steps, solution)
 }
 
 spec fn is_true(puzzle: Puzzle, step: Step, solution: [Breath]) -> Bool {
@@ -63,19 +65,21 @@ spec fn agrees(puzzle: Puzzle, earlier: [Step], solution: [Breath]) -> Bool {
   solves(puzzle, solution) and every step in earlier { is_true(puzzle, step, solution) }
 }
 
-proof fn chain_is_true(puzzle: Puzzle, steps: [Step], solution: [Breath], count: Int) {
-  require solves(puzzle, solution), 0 <= count <= steps.size
-  require every at, step in steps {
-    follows(puzzle, steps[..at], step) or is_true(puzzle, step, solution)
-  }
-
-  claim agrees(puzzle, steps[..count], solution)
+proof fn chain_is_true(
+  puzzle: Puzzle,
+  premises: [Step],
+  steps: [Step],
+  solution: [Breath],
+  count: Int,
+) {
+  require agrees(puzzle, premises, solution), 0 <= count <= steps.size
+  require premises.size + steps.size <= Size.max_items()
+  require every at, step in steps { follows(puzzle, premises + steps[..at], step) }
+  claim agrees(puzzle, premises + steps[..count], solution)
 
   if count > 0 {
-    chain_is_true(puzzle, steps, solution, count - 1)
-    if not is_true(puzzle, steps[count - 1], solution) {
-      step_is_true(puzzle, steps[..count - 1], solution, steps[count - 1])
-    }
+    chain_is_true(puzzle, premises, steps, solution, count - 1)
+    step_is_true(puzzle, premises + steps[..count - 1], solution, steps[count - 1])
   }
 }
 
