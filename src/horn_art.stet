@@ -9,7 +9,7 @@ import ./rules { Breath }
 
 const lake_ice = colors.rgb(122, 184, 214)
 pub const frost = colors.rgb(233, 244, 250)
-const traced_ice = colors.rgb(222, 238, 247)
+const given_tint = colors.rgb(222, 238, 247)
 pub const wall = colors.rgb(44, 78, 108)
 pub const faint_wall = colors.rgb(128, 152, 172)
 
@@ -273,15 +273,17 @@ pub fn draw_whole_horn(horn: Horn, thickness: [Size], frame: Frame) -> Html {
   )
 }
 
-// An empty horn to trace one breath in.
+// A puzzle sheet's small horn, to trace one breath in.
 pub fn draw_blank_horn(horn: Horn, frame: Frame) -> Html {
   place = Placement(horn, frame, :small)
   Html.join([
-    place.draw_walls(faint_wall, 0.45),
+    place.draw_small_walls(),
     place.draw_arrows(faint_wall, 0.25),
     place.draw_small_letters(),
   ])
 }
+
+fn Placement.draw_small_walls(self) -> Html { @draw_walls(faint_wall, 0.45) }
 
 fn Placement.draw_small_letters(self) -> Html {
   Html.join(List.filled_by(@horn.size(), chamber => {
@@ -289,56 +291,78 @@ fn Placement.draw_small_letters(self) -> Html {
   }))
 }
 
-// A horn with its breath already traced. The route is a pale band with dark edges, so that it shows
-// in gray without hiding its letters. Its arrow fits between the last of them and a hole's ring.
-pub fn draw_traced_horn(horn: Horn, breath: Breath, frame: Frame) -> Html {
-  place = Placement(horn, frame, :small)
-  r = place.radius
-  course = place.course(breath)
-  (last, end) = (course[course.size - 2], course[course.size - 1])
-  route = polyline(course[..course.size - 1])
-
-  var parts: List<Html> = [
-    place.draw_walls(faint_wall, 0.45),
-    stroke(route, wall, r * 0.98 + 0.6),
-    stroke(route, traced_ice, r * 0.98),
-  ]
-
-  if breath.exit is :hole(_) { parts.push(oval(end, 0.5 * r, 0.5 * r, wall, 0.2)) }
-  parts.push(arrow(last.toward(end, 0.33), last.toward(end, 0.7), ink, 0.35))
-  Html.join(parts + [place.draw_small_letters()])
+// A route is a pale band with dark edges, and then an arrow. `edges` is what both of those add to
+// its width, in millimeters. The rest are shares of the way from its last chamber to its way out,
+// and a band with no `band_end` stops in that chamber.
+// - A given route has no color, so its edges are heavier, to show in gray. Its horn has a letter
+//   in every chamber, so its arrow fits between the last of its own and a hole's ring.
+// - An answer's band runs on to the wall, and its arrow into the hole, where nothing is written.
+table RouteStyle | edges: F64 | band_end: F64? | arrow_tail: F64 | arrow_tip: F64 {
+  given          | 0.6        | none           | 0.33            | 0.7
+  answer         | 0.4        | 0.5            | 0.42            | 1.1
 }
 
-// One breath's route, over the ice that was left just before it. A hole has a ring for a number.
-pub fn draw_breath(horn: Horn, ice: [Size], breath: Breath, pigment: Color, frame: Frame) -> Html {
-  place = Placement(horn, frame, :small)
-  r = place.radius
-  course = place.course(breath)
-  (last, end) = (course[course.size - 2], course[course.size - 1])
+// The two are kept apart, so that a ring can go between them.
+data RouteArt { band: Html, arrow: Html }
 
+fn Placement.draw_route(
+  self,
+  breath: Breath,
+  style: RouteStyle,
+  edge: Color,
+  tint: Color,
+) -> RouteArt {
+  course = @course(breath)
+  (last, way_out) = (course[course.size - 2], course[course.size - 1])
+  var stops = copy course[..course.size - 1]
+  if style.band_end is some(share) { stops.push(last.toward(way_out, share)) }
+
+  (path, width) = (polyline(stops), 0.98 * @radius)
+  (tail, tip) = (last.toward(way_out, style.arrow_tail), last.toward(way_out, style.arrow_tip))
+  RouteArt {
+    band: Html.join([stroke(path, edge, width + style.edges), stroke(path, tint, width)]),
+    arrow: arrow(tail, tip, ink, 0.35),
+  }
+}
+
+fn Placement.draw_ring(self, hole: Int, color: Color) -> Html {
+  oval(@chamber(hole), 0.5 * @radius, 0.5 * @radius, color, 0.2)
+}
+
+// A puzzle sheet's small horn for a given breath. It keeps its letters, and rings just its own
+// hole.
+pub fn draw_given_horn(horn: Horn, breath: Breath, frame: Frame) -> Html {
+  place = Placement(horn, frame, :small)
+  route = place.draw_route(breath, :given, edge: wall, tint: given_tint)
+  var parts: List<Html> = [place.draw_small_walls(), route.band]
+  if breath.exit is :hole(hole) { parts.push(place.draw_ring(hole, wall)) }
+  Html.join(parts + [route.arrow, place.draw_small_letters()])
+}
+
+// An answer sheet's small horn: one breath's route, over the ice that was left just before it. A
+// hole has a ring for a number.
+pub fn draw_answer_horn(
+  horn: Horn,
+  ice: [Size],
+  breath: Breath,
+  pigment: Color,
+  frame: Frame,
+) -> Html {
+  place = Placement(horn, frame, :small)
+  type_size = max(place.radius * 0.8, pen.smallest_type)
   var under = List<Html>(), over = List<Html>()
   for chamber, spot in horn.chambers {
     if ice[chamber] == 0 {
-      under.push(oval(place.center(spot), 0.5 * r, 0.5 * r, faint_wall, 0.2))
+      under.push(place.draw_ring(chamber, faint_wall))
     } else {
       under.push(fill(place.hexagon(spot), frost))
-      over.push(
-        write("{ice[chamber]}", place.center(spot), :number, max(r * 0.8, pen.smallest_type))
-      )
+      over.push(write("{ice[chamber]}", place.center(spot), :number, type_size))
     }
   }
 
-  route = polyline(course[..course.size - 1] + [last.toward(end, 0.5)])
-  Html.join(
-    under
-      + [
-        place.draw_walls(faint_wall, 0.45),
-        stroke(route, mix(pigment, ink, 0.35), r * 0.98 + 0.4),
-        stroke(route, route_tint(pigment), r * 0.98),
-        arrow(last.toward(end, 0.42), last.toward(end, 1.1), ink, 0.35),
-      ]
-      + over
-  )
+  route =
+    place.draw_route(breath, :answer, edge: mix(pigment, ink, 0.35), tint: route_tint(pigment))
+  Html.join(under + [place.draw_small_walls(), route.band, route.arrow] + over)
 }
 
 // Pale enough for the numbers on it to be read.

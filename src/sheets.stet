@@ -7,7 +7,7 @@ import ./example
 import ./head_start { GivenBreath, HeadStart }
 import ./horn { Horn }
 import ./horn_art {
-  Placement, draw_blank_horn, draw_breath, draw_traced_horn, draw_whole_horn, faint_wall,
+  Placement, draw_answer_horn, draw_blank_horn, draw_given_horn, draw_whole_horn, faint_wall,
 }
 import ./notation { ordinal, write_settled }
 import ./pen { Frame, Point, page, polyline, soft_ink, stroke, write }
@@ -82,7 +82,7 @@ fn given_panel(horn: Horn, given: GivenBreath) -> Html {
   frame = panel(given.turn)
   Html.join([
     panel_label(write_settled(given.turn, given.breath), frame),
-    draw_traced_horn(horn, given.breath, under_label(frame)),
+    draw_given_horn(horn, given.breath, under_label(frame)),
   ])
 }
 
@@ -153,7 +153,9 @@ fn exact_routes(puzzle: Puzzle, answer: [Breath], pigments: [Color], frames: [Fr
   var parts = List<Html>(), ice = copy puzzle.thickness
   for turn, breath in answer {
     parts.push(panel_label(write_settled(turn, breath), frames[turn]))
-    parts.push(draw_breath(puzzle.horn, ice, breath, pigments[turn], under_label(frames[turn])))
+    parts.push(
+      draw_answer_horn(puzzle.horn, ice, breath, pigments[turn], under_label(frames[turn]))
+    )
     melt(edit ice, breath)
   }
 
