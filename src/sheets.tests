@@ -71,6 +71,12 @@ const ordinals = "1st 2nd 3rd 4th 5th 6th 7th"
 // The pitch for a note of one chamber, of two, and so on.
 const pitches = "A5 G5 F5 E5 D5 C5 B4 A4 G4 F4 E4 D4 C4"
 
+// The example has a layout of its own.
+const example_horn_frame = Frame { left: 12.0, top: 37.0, width: 89.0, height: 46.0 }
+const example_staff_frame = Frame { ..staff_frame, top: 88.0 }
+
+fn example_answer() -> List<Breath> { solo("ABCEG-bell AB-C ABDF-G ABD-F A-B") }
+
 fn word(words: Str, at: Int) -> Text { "{words.words().get(at) else panic("too few words")}" }
 
 fn expect_horn(paper: Paper, horn: Horn, writing: fn(Int) -> Text) -> DrawnHorn {
@@ -92,14 +98,21 @@ fn expect_solo(paper: Paper, notes: [Size]) {
   for turn, note in drawn { expect note.words == ["{notes[turn]}", word(ordinals, turn)] }
 }
 
-test "the puzzle on paper is the puzzle that was checked" {
+test "the large horn on paper is the one that was checked" {
   piece = each_piece()
-  paper = Paper(puzzle_sheet_of(piece))
-  expect_whole_horn(paper.within(horn_frame), piece.puzzle)
-  expect_solo(paper.within(staff_frame), piece.puzzle.notes)
-  expect paper.labels.any(label => {
-    label.words == "No. {piece.number} · {piece.grade} · {piece.horn_name}"
-  })
+  expect_whole_horn(Paper(puzzle_sheet_of(piece)).within(horn_frame), piece.puzzle)
+}
+
+test "the solo on a puzzle and on its answer is the one that was checked" {
+  piece = each_piece()
+  sheet = Paper(each(puzzle_sheet_of(piece), answer_sheet_of(piece)))
+  expect_solo(sheet.within(staff_frame), piece.puzzle.notes)
+}
+
+test "a puzzle's caption has its number, its grade and its horn's name" {
+  piece = each_piece()
+  expect Paper(puzzle_sheet_of(piece)).labels[1].words
+    == "No. {piece.number} · {piece.grade} · {piece.horn_name}"
 }
 
 test "each breath has a blank copy of the horn to work in, under its note" {
@@ -121,7 +134,7 @@ fn exits_of(drawn: DrawnHorn, breath: Breath) -> List<Point> {
   last.sides.filter(side => side.wall is :dotted).map(side => side.beyond)
 }
 
-fn expect_exact_route(paper: Paper, puzzle: Puzzle, answer: [Breath], turn: Int) {
+fn expect_answer_horn(paper: Paper, puzzle: Puzzle, answer: [Breath], turn: Int) {
   breath = answer[turn]
   ice = List.filled_by(puzzle.horn.size(), at => {
     puzzle.thickness[at] - answer[..turn].count(earlier => earlier.chambers.has(at))
@@ -132,26 +145,30 @@ fn expect_exact_route(paper: Paper, puzzle: Puzzle, answer: [Breath], turn: Int)
     expect paper.ovals.any(ring => drawn.chamber_at(ring.center) == at) == (layers == 0)
   }
 
-  // The route is a band, and an outline under it. Its arrow goes on from where it ends.
-  bands = paper.shapes.filter(shape => shape.width > drawn.radius / 2.0)
+  expect_route(paper, drawn, breath, turn, runs_to_wall: true)
+}
+
+// A route is a band, with an outline under it, and an arrow through the wall that the breath left
+// by. The band stops in the last chamber, unless it `runs_to_wall`.
+fn expect_route(paper: Paper, drawn: DrawnHorn, breath: Breath, turn: Int, runs_to_wall: Bool) {
+  last = drawn.chambers[breath.chambers[breath.chambers.size - 1]].center
   [(tail, tip)] = drawn.arrows() else panic("a route has one arrow")
+  [exit] = exits_of(drawn, breath).filter(beyond => runs_along(tail, tip, last, beyond))
+    else panic("the arrow doesn't point the way out")
+  expect tail.distance_to(last) < tail.distance_to(exit)
+  expect tip.distance_to(exit) < tip.distance_to(last)
+
+  bands = paper.shapes.filter(shape => shape.width > drawn.radius / 2.0)
   expect not bands.is_empty()
   for band in bands {
     [start, .., end] = band.points else panic("a route has two ends")
-    stops = band.points[1..band.points.size - 1]
+    stops = band.points[1..band.points.size - Int(runs_to_wall)]
     expect is_at(start, drawn.mouthpiece())
     expect stops.map(stop => drawn.chamber_at(stop) else -1) == breath.chambers
-
-    last = stops[stops.size - 1]
-    expect exits_of(drawn, breath).any(exit => {
-      is_at(end, last.toward(exit, 0.5)) and runs_along(tail, tip, last, exit)
-    })
+    expect is_at(stops[stops.size - 1], last)
+    if runs_to_wall { expect is_at(end, last.toward(exit, 0.5)) }
   }
 
-  expect_route_label(paper, breath, turn)
-}
-
-fn expect_route_label(paper: Paper, breath: Breath, turn: Int) {
   way_out = if breath.exit is :hole(hole) { "hole {word(letters, hole)}" } else { "the bell" }
   route = breath.chambers.map(at => word(letters, at)).join("")
   expect paper.labels[0].words == "{word(ordinals, turn)}: {route} to {way_out}"
@@ -161,7 +178,7 @@ test "each small horn of an answer shows its breath's route, and the ice that it
   piece = each_piece()
   sheet = Paper(answer_sheet_of(piece))
   for turn in 0..piece.answer.size {
-    expect_exact_route(sheet.within(panel(turn)), piece.puzzle, piece.answer, turn)
+    expect_answer_horn(sheet.within(panel(turn)), piece.puzzle, piece.answer, turn)
   }
 }
 
@@ -209,22 +226,25 @@ fn coats_at(wash: [Shape], point: Point) -> Int { wash.count(coat => coat.enclos
 test "each wash follows its own breath, in the color of its note" {
   piece = each_piece()
   sheet = Paper(answer_sheet_of(piece))
-  expect_solo(sheet.within(staff_frame), piece.puzzle.notes)
   expect_painting(sheet, horn_frame, staff_frame, piece.puzzle.horn, piece.answer)
 }
 
-test "the example's pictures show the puzzle and the answer that its words describe" {
-  (puzzle, answer) = (example.puzzle, solo("ABCEG-bell AB-C ABDF-G ABD-F A-B"))
-  sheet = Paper(example_sheet())
-  half = Frame { left, top: 37.0, width: 89.0, height: 46.0 }
-  staff = Frame { ..staff_frame, top: 88.0 }
-  expect_whole_horn(sheet.within(half), puzzle)
-  expect_solo(sheet.within(staff), puzzle.notes)
-  expect_painting(sheet, Frame { ..half, left: 109.0 }, staff, puzzle.horn, answer)
+test "the example's horns show the puzzle and the answer that its words describe" {
+  (sheet, answer) = (Paper(example_sheet()), example_answer())
+  expect_whole_horn(sheet.within(example_horn_frame), example.puzzle)
   for turn in 0..answer.size {
-    frame = Frame { left: left + F64(turn) * 37.8, top: 219.0, width: 34.0, height: 27.0 }
-    expect_exact_route(sheet.within(frame), puzzle, answer, turn)
+    frame = Frame { left: 12.0 + F64(turn) * 37.8, top: 219.0, width: 34.0, height: 27.0 }
+    expect_answer_horn(sheet.within(frame), example.puzzle, answer, turn)
   }
+}
+
+test "the example's staff shows its solo" {
+  expect_solo(Paper(example_sheet()).within(example_staff_frame), example.puzzle.notes)
+}
+
+test "each wash of the example follows its own breath, in the color of its note" {
+  (sheet, frame) = (Paper(example_sheet()), Frame { ..example_horn_frame, left: 109.0 })
+  expect_painting(sheet, frame, example_staff_frame, example.puzzle.horn, example_answer())
 }
 
 fn color_named(name: Str) -> Color { colors.parse(name) else panic("not a color") }
@@ -251,7 +271,9 @@ test "no number is covered, crowded, faint in gray or off the page" {
   expect_legible(each(puzzle_sheet_of(piece), answer_sheet_of(piece)))
 }
 
-test "nor is any on the example" { expect_legible(example_sheet()) }
+test "no number on the example is covered, crowded, faint in gray or off the page" {
+  expect_legible(example_sheet())
+}
 
 fn expect_room_for_words(svg: Str) {
   labels = Paper(svg).labels
@@ -266,14 +288,8 @@ test "no line of words runs into another or off the page, whatever the puzzle's 
   expect_room_for_words(each(puzzle_sheet_of(piece), answer_sheet_of(piece)))
 }
 
-test "nor does any on the example" { expect_room_for_words(example_sheet()) }
-
-test "the longest caption is clear of the title" {
-  caption = "No. 9223372036854775807 · medium · Ram's horn"
-  puzzle = puzzle_of(stub, [3, 2, 2, 1], [4, 3, 1])
-  sheet = Paper(answer_sheet(caption, puzzle, solo("ABCD-bell ABC-D A-B"), seed: 1))
-  expect sheet.labels[..2].map(label => label.words) == [title, "Answer to {caption}"]
-  expect not sheet.labels[0].overlaps(sheet.labels[1])
+test "no line of words on the example runs into another or off the page" {
+  expect_room_for_words(example_sheet())
 }
 
 test "the first rule fits on a puzzle sheet, in a wide font" {
@@ -380,15 +396,19 @@ test "every note, with any dab, leaves clear paper above its number" {
   expect_numbers_clear_of_notes(Paper(solo.xml()), staff_frame)
 }
 
-test "so do the notes of the example" {
-  expect_numbers_clear_of_notes(Paper(example_sheet()), Frame { ..staff_frame, top: 88.0 })
+test "the example's notes leave clear paper above their numbers" {
+  expect_numbers_clear_of_notes(Paper(example_sheet()), example_staff_frame)
 }
 
-// All of a sheet's paint but the dabs has to be between these heights, even once it has bled.
-fn expect_painting_between(svg: Str, staff: Frame, top: F64, bottom: F64) {
-  sheet = Paper(svg)
+// All of a sheet's paint but the dabs.
+fn painting_on(sheet: Paper, staff: Frame) -> List<Shape> {
   notes = read_staff(sheet.within(staff))
-  paint = sheet.shapes.filter(shape => shape.opacity < 1.0 and not is_dab(shape, notes))
+  sheet.shapes.filter(shape => shape.opacity < 1.0 and not is_dab(shape, notes))
+}
+
+// The painting has to be between these heights, even once it has bled.
+fn expect_painting_between(svg: Str, staff: Frame, top: F64, bottom: F64) {
+  paint = painting_on(Paper(svg), staff)
   expect not paint.is_empty()
   expect paint.map(coat => coat.top() - bleed_in(svg)).filter(y => y < top) == []
   expect paint.map(coat => coat.bottom() + bleed_in(svg)).filter(y => y > bottom) == []
@@ -401,27 +421,16 @@ fn bleed_in(svg: Str) -> F64 {
 }
 
 // The heading's rule is 24 mm down. The staff's frame starts above its clef and its highest note.
-fn expect_painting_in_place(piece: Composition) {
-  expect_painting_between(answer_sheet_of(piece), staff_frame, 24.5, staff_frame.top)
-}
-
-test "no splash lands on the staff of hard 7" {
-  expect_painting_in_place(piece_of(printed(:hard, 7)))
-}
-
-test "no splash crosses the heading's rule on hard 2" {
-  expect_painting_in_place(piece_of(printed(:hard, 2)))
-}
-
 // The number moves the brush, so each one gives another painting.
 test "all of a painting is between the heading's rule and the staff" {
   piece = each_piece()
-  expect_painting_in_place(Composition { ..piece, number: each(piece.number, 100, 101, 102) })
+  svg = answer_sheet_of(Composition { ..piece, number: each(piece.number, 100, 101, 102) })
+  expect_painting_between(svg, staff_frame, 24.5, staff_frame.top)
 }
 
 // The story's line of words ends 33.1 mm down.
 test "the example's painting is between its story and its staff" {
-  expect_painting_between(example_sheet(), Frame { ..staff_frame, top: 88.0 }, 33.5, 88.0)
+  expect_painting_between(example_sheet(), example_staff_frame, 33.5, example_staff_frame.top)
 }
 
 // Runs the test once for each breath of each puzzle.
@@ -439,23 +448,7 @@ test "a given breath's small horn shows its own route and way out, and no other 
   (turn, breath) = (start.given.turn, piece.answer[start.given.turn])
   paper = Paper(puzzle_sheet_of(piece, start)).within(panel(turn))
   drawn = expect_horn(paper, piece.puzzle.horn, at => word(letters, at))
-  expect_route_label(paper, breath, turn)
-
-  bands = paper.shapes.filter(shape => shape.width > drawn.radius / 2.0)
-  expect not bands.is_empty()
-  for band in bands {
-    expect is_at(band.points[0], drawn.mouthpiece())
-    expect band.points[1..].map(stop => drawn.chamber_at(stop) else -1) == breath.chambers
-  }
-
-  // The arrow goes through the wall that the breath left by.
-  [(tail, tip)] = drawn.arrows() else panic("a route has one arrow")
-  last = drawn.chambers[breath.chambers[breath.chambers.size - 1]].center
-  expect exits_of(drawn, breath).any(exit => {
-    runs_along(tail, tip, last, exit)
-      and tail.distance_to(last) < tail.distance_to(exit)
-      and tip.distance_to(exit) < tip.distance_to(last)
-  })
+  expect_route(paper, drawn, breath, turn, runs_to_wall: false)
 
   holes: List<Int> = if breath.exit is :hole(hole) { [hole] } else { [] }
   expect paper.ovals.map(ring => drawn.chamber_at(ring.center) else -1) == holes
@@ -536,11 +529,17 @@ test "there's room for a given breath's label and caption, whatever the puzzle's
   expect_legible(sheet)
 }
 
-test "there's room for the longest caption with a grade that's left, on any horn" {
+test "the longest captions are clear of the title and of all else, on any horn" {
   (grade, grade_left) = each((Grade.hard, Grade.medium), (Grade.medium, Grade.easy))
-  horn_name = each(molds_for(grade)).name
-  caption = "No. {Int.max_value()} · {grade} · {horn_name} · {grade_left} with the 2nd breath given"
-  expect_room_for_words(puzzle_sheet(caption, printed(grade, 7).puzzle))
+  piece = piece_of(printed(grade, 7))
+  plain = "No. {Int.max_value()} · {grade} · {each(molds_for(grade)).name}"
+  longest = "{plain} · {grade_left} with the 2nd breath given"
+  (sheet, caption) = each(
+    (puzzle_sheet(longest, piece.puzzle), longest),
+    (answer_sheet(plain, piece.puzzle, piece.answer, seed: 1), "Answer to {plain}"),
+  )
+  expect Paper(sheet).labels[..2].map(label => label.words) == [title, caption]
+  expect_room_for_words(sheet)
 }
 
 test "a caption says which grade is left, where the given breath leaves an easier puzzle" {
@@ -572,20 +571,15 @@ test "a caption's last grade is the easiest that finishes the puzzle from what's
   expect (Grade.all.last_where(grade => text.contains(". ({grade}) ")) else :easy) == needed
 }
 
-// A browser prints each use of the filter as a picture of its own, and works out its grain afresh.
-test "the seven washes of hard 7 go through the filter together" {
-  expect answer_sheet_of(piece_of(printed(:hard, 7))).count("url(#wet)") == 1
-}
-
 // The filter gives paint its grain and its bleeding edges, and takes most of a book's time to
-// print.
+// print. A browser prints each use of it as a picture of its own, and works out its grain afresh.
 fn expect_one_wet_painting(svg: Str, staff: Frame) {
   sheet = Paper(svg)
-  notes = read_staff(sheet.within(staff))
-  paint = sheet.shapes.filter(shape => shape.opacity < 1.0 and not is_dab(shape, notes))
+  paint = painting_on(sheet, staff)
   expect sheet.shapes.filter(shape => shape.is_filtered) == paint
   expect paint.all(coat => coat.is_mixed)
   expect svg.count("url(") == if paint.is_empty() { 0 } else { 1 }
+  expect svg.count("url(#wet)") == svg.count("url(")
 }
 
 test "a sheet filters just its painting, all at once, and the washes mix where they overlap" {
@@ -593,6 +587,6 @@ test "a sheet filters just its painting, all at once, and the washes mix where t
   expect_one_wet_painting(each(puzzle_sheet_of(piece), answer_sheet_of(piece)), staff_frame)
 }
 
-test "so does the example" {
-  expect_one_wet_painting(example_sheet(), Frame { ..staff_frame, top: 88.0 })
+test "the example filters just its painting, all at once, and its washes mix" {
+  expect_one_wet_painting(example_sheet(), example_staff_frame)
 }

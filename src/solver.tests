@@ -88,11 +88,11 @@ test "no step is a guess: each is true of every solution" (picks: [(u8, u16); 5]
   _ = checked_steps(each(comb, looped), picks)
 }
 
-test "the same, for five long breaths that have millions of solutions" {
+test "no step is a guess, for five long breaths that have millions of solutions" {
   _ = checked_steps(comb, [(153, 63); 5])
 }
 
-test "the same, on enough climbing tunes to try the harder steps often" {
+test "no step is a guess, on enough climbing tunes to try the harder steps often" {
   set_time_limit(120s)
   var rng = random.new(1), steps = List<Step>()
   for _ in 0..1000 {
