@@ -9,6 +9,7 @@ import ./horn { Horn }
 import ./horn_art {
   Placement, draw_answer_horn, draw_blank_horn, draw_given_horn, draw_whole_horn, faint_wall,
 }
+import ./layout { horn_frame, left, panel, panel_count, staff_frame, under_label, width }
 import ./notation { ordinal, write_settled }
 import ./pen { Frame, Point, page, polyline, soft_ink, stroke, write }
 import ./rules { Breath, Puzzle, melt }
@@ -17,23 +18,6 @@ import ./staff { draw_solo, note_place }
 import ./watercolor
 
 pub const title = "Solo for Melting Trumpet"
-const left = 12.0
-const width = 186.0
-
-const horn_frame = Frame { left, top: 28.0, width, height: 103.0 }
-const staff_frame = Frame { left, top: 134.0, width, height: 30.0 }
-
-// The foot of the page is a grid of three by three. Words take up the last two cells.
-const panel_count = 7
-
-fn panel(index: Int) -> Frame {
-  Frame {
-    left: left + F64(index % 3) * 63.5,
-    top: 168.0 + F64(index / 3) * 40.0,
-    width: 59.0,
-    height: 37.0,
-  }
-}
 
 const rules_in_brief: List<Text> = [
   "Trace each breath from the mouthpiece, for as many chambers as its note says.",
@@ -183,10 +167,6 @@ fn heading(caption: Str) -> Html {
 
 fn panel_label(words: Str, frame: Frame) -> Html {
   write(words, Point(frame.left, frame.top + 1.5), :number, 2.9, :start)
-}
-
-fn under_label(frame: Frame) -> Frame {
-  Frame { ..frame, top: frame.top + 4.5, height: frame.height - 4.5 }
 }
 
 fn closing_words(label: Str, lines: [Text]) -> Html {

@@ -1,31 +1,16 @@
-import colors { Color }
 import /test/printed { printed }
 import ./composer { compose }
 import ./head_start { give }
 import ./helpers { comb, each_piece, marked, piece_of, puzzle_of, solo, stub }
-import ./horn_art { ice_tint, route_tint }
 import ./molds { molds_for }
-import ./paper { Label, Paper, Shape, is_at }
-import ./pen { Lettering }
-import ./reading { DrawnHorn, DrawnNote, passages_of, read_staff, runs_along }
+import ./paper { Paper, Shape }
+import ./reading { DrawnHorn, read_staff }
 import ./replies
+import ./sheet_helpers {
+  color_named, contrast, each_head_start, example_answer, example_horn_frame, example_staff_frame,
+  exits_of, expect_horn, is_dab, letters, ordinals, word,
+}
 import ./solver { Grade, solve }
-
-fn gray(color: Color) -> F64 {
-  light = [color.red(), color.green(), color.blue()].map(c => colors.srgb_to_linear(F64(c) / 255.0))
-  0.2126 * light[0] + 0.7152 * light[1] + 0.0722 * light[2]
-}
-
-fn contrast(text: Color, background: Color) -> F64 {
-  (gray(background) + 0.05) / (gray(text) + 0.05)
-}
-
-// These are the ratios that WCAG asks for, at its higher level and at its lower one.
-test "lettering stands out from any thickness of ice, in gray" {
-  ice = ice_tint(each(0..=panel_count))
-  expect contrast(Lettering.number.color, ice) >= 7.0
-  expect contrast(each(Lettering.all).color, ice) >= 4.5
-}
 
 // The words that are written in this size of type, in order.
 fn lettered(svg: Str, size: Str) -> List<Text> {
@@ -41,11 +26,6 @@ test "a puzzle sheet shows each thickness, each note, and a blank horn for each 
   expect lettered(sheet, "5.60") == ["13", "8", "1"]
   expect lettered(sheet, "2.50").join("") == "ABCDEFGHJKL".repeat(panel_count)
   expect sheet.contains(">3rd breath: 1 chamber<") and sheet.contains(">R &amp; D<")
-}
-
-test "numbers stand out from a route of any color, in gray" {
-  pigment = watercolor.pigments(each(0..4), 7)[each(0..7)]
-  expect contrast(Lettering.number.color, route_tint(pigment)) >= 7.0
 }
 
 test "an answer sheet has a wash for each breath, its route, and the ice that it met" {
@@ -64,43 +44,13 @@ test "the example sheet has the rules, the reasoning and the answer" {
   expect sheet.contains("2nd: AB to hole C")
 }
 
-// The tests from here on read whole sheets back, for every puzzle in test/printed.txt.
-const letters = "A B C D E F G H J K L M N P Q R S T U V W X Y Z"
-const ordinals = "1st 2nd 3rd 4th 5th 6th 7th"
-
 // The pitch for a note of one chamber, of two, and so on.
 const pitches = "A5 G5 F5 E5 D5 C5 B4 A4 G4 F4 E4 D4 C4"
-
-// The example has a layout of its own.
-const example_horn_frame = Frame { left: 12.0, top: 37.0, width: 89.0, height: 46.0 }
-const example_staff_frame = Frame { ..staff_frame, top: 88.0 }
-
-fn example_answer() -> List<Breath> { solo("ABCEG-bell AB-C ABDF-G ABD-F A-B") }
-
-fn word(words: Str, at: Int) -> Text { "{words.words().get(at) else panic("too few words")}" }
-
-fn expect_horn(paper: Paper, horn: Horn, writing: fn(Int) -> Text) -> DrawnHorn {
-  drawn = DrawnHorn(paper)
-  expect drawn.passages() == passages_of(horn)
-  expect drawn.writing() == List.filled_by(horn.size(), chamber => writing(chamber))
-  drawn
-}
-
-fn expect_whole_horn(paper: Paper, puzzle: Puzzle) {
-  drawn = expect_horn(paper, puzzle.horn, at => "{puzzle.thickness[at]} {word(letters, at)}")
-  passages = passages_of(puzzle.horn)
-  expect drawn.arrowed() == (passages.inlets, passages.outlets)
-}
 
 fn expect_solo(paper: Paper, notes: [Size]) {
   drawn = read_staff(paper)
   expect drawn.map(note => note.pitch) == notes.map(note => word(pitches, note - 1))
   for turn, note in drawn { expect note.words == ["{notes[turn]}", word(ordinals, turn)] }
-}
-
-test "the large horn on paper is the one that was checked" {
-  piece = each_piece()
-  expect_whole_horn(Paper(puzzle_sheet_of(piece)).within(horn_frame), piece.puzzle)
 }
 
 test "the solo on a puzzle and on its answer is the one that was checked" {
@@ -113,73 +63,6 @@ test "a puzzle's caption has its number, its grade and its horn's name" {
   piece = each_piece()
   expect Paper(puzzle_sheet_of(piece)).labels[1].words
     == "No. {piece.number} · {piece.grade} · {piece.horn_name}"
-}
-
-test "each breath has a blank copy of the horn to work in, under its note" {
-  piece = each_piece()
-  sheet = Paper(puzzle_sheet_of(piece))
-  passages = passages_of(piece.puzzle.horn)
-  for turn, note in piece.puzzle.notes {
-    paper = sheet.within(panel(turn))
-    drawn = expect_horn(paper, piece.puzzle.horn, at => word(letters, at))
-    expect drawn.arrowed() == (passages.inlets, passages.outlets)
-    expect paper.labels[0].words.starts_with("{word(ordinals, turn)} breath: {note} chamber")
-  }
-}
-
-// The centers of the hexagons that the breath may have gone into as it left.
-fn exits_of(drawn: DrawnHorn, breath: Breath) -> List<Point> {
-  if breath.exit is :hole(hole) { return [drawn.chambers[hole].center] }
-  last = drawn.chambers[breath.chambers[breath.chambers.size - 1]]
-  last.sides.filter(side => side.wall is :dotted).map(side => side.beyond)
-}
-
-fn expect_answer_horn(paper: Paper, puzzle: Puzzle, answer: [Breath], turn: Int) {
-  breath = answer[turn]
-  ice = List.filled_by(puzzle.horn.size(), at => {
-    puzzle.thickness[at] - answer[..turn].count(earlier => earlier.chambers.has(at))
-  })
-
-  drawn = expect_horn(paper, puzzle.horn, at => if ice[at] == 0 { "" } else { "{ice[at]}" })
-  for at, layers in ice {
-    expect paper.ovals.any(ring => drawn.chamber_at(ring.center) == at) == (layers == 0)
-  }
-
-  expect_route(paper, drawn, breath, turn, runs_to_wall: true)
-}
-
-// A route is a band, with an outline under it, and an arrow through the wall that the breath left
-// by. The band stops in the last chamber, unless it `runs_to_wall`.
-fn expect_route(paper: Paper, drawn: DrawnHorn, breath: Breath, turn: Int, runs_to_wall: Bool) {
-  last = drawn.chambers[breath.chambers[breath.chambers.size - 1]].center
-  [(tail, tip)] = drawn.arrows() else panic("a route has one arrow")
-  [exit] = exits_of(drawn, breath).filter(beyond => runs_along(tail, tip, last, beyond))
-    else panic("the arrow doesn't point the way out")
-  expect tail.distance_to(last) < tail.distance_to(exit)
-  expect tip.distance_to(exit) < tip.distance_to(last)
-
-  bands = paper.shapes.filter(shape => shape.width > drawn.radius / 2.0)
-  expect not bands.is_empty()
-  for band in bands {
-    [start, .., end] = band.points else panic("a route has two ends")
-    stops = band.points[1..band.points.size - Int(runs_to_wall)]
-    expect is_at(start, drawn.mouthpiece())
-    expect stops.map(stop => drawn.chamber_at(stop) else -1) == breath.chambers
-    expect is_at(stops[stops.size - 1], last)
-    if runs_to_wall { expect is_at(end, last.toward(exit, 0.5)) }
-  }
-
-  way_out = if breath.exit is :hole(hole) { "hole {word(letters, hole)}" } else { "the bell" }
-  route = breath.chambers.map(at => word(letters, at)).join("")
-  expect paper.labels[0].words == "{word(ordinals, turn)}: {route} to {way_out}"
-}
-
-test "each small horn of an answer shows its breath's route, and the ice that it met" {
-  piece = each_piece()
-  sheet = Paper(answer_sheet_of(piece))
-  for turn in 0..piece.answer.size {
-    expect_answer_horn(sheet.within(panel(turn)), piece.puzzle, piece.answer, turn)
-  }
 }
 
 // A wash is known by its color, which is that of the dab behind its note.
@@ -229,15 +112,6 @@ test "each wash follows its own breath, in the color of its note" {
   expect_painting(sheet, horn_frame, staff_frame, piece.puzzle.horn, piece.answer)
 }
 
-test "the example's horns show the puzzle and the answer that its words describe" {
-  (sheet, answer) = (Paper(example_sheet()), example_answer())
-  expect_whole_horn(sheet.within(example_horn_frame), example.puzzle)
-  for turn in 0..answer.size {
-    frame = Frame { left: 12.0 + F64(turn) * 37.8, top: 219.0, width: 34.0, height: 27.0 }
-    expect_answer_horn(sheet.within(frame), example.puzzle, answer, turn)
-  }
-}
-
 test "the example's staff shows its solo" {
   expect_solo(Paper(example_sheet()).within(example_staff_frame), example.puzzle.notes)
 }
@@ -246,8 +120,6 @@ test "each wash of the example follows its own breath, in the color of its note"
   (sheet, frame) = (Paper(example_sheet()), Frame { ..example_horn_frame, left: 109.0 })
   expect_painting(sheet, frame, example_staff_frame, example.puzzle.horn, example_answer())
 }
-
-fn color_named(name: Str) -> Color { colors.parse(name) else panic("not a color") }
 
 // Each number's color is set against what's really under it on the sheet.
 fn expect_legible(svg: Str) {
@@ -307,28 +179,6 @@ test "every kind of sheet is a whole page of white A4" {
     == [`<rect width="210" height="297" fill="#ffffff"/>`]
 }
 
-// A blank horn is meant to be fainter than the pencil marks that go on it.
-test "a puzzle's walls and arrows show in gray" {
-  piece = each_piece()
-  sheet = Paper(puzzle_sheet_of(piece))
-  thickest_ice = ice_tint(piece.puzzle.notes.size)
-  for line in straight_lines(sheet.within(horn_frame)) {
-    expect contrast(color_named(line.stroke), thickest_ice) >= 2.0
-  }
-
-  for turn in 0..panel_count {
-    for line in straight_lines(sheet.within(panel(turn))) {
-      expect contrast(color_named(line.stroke), color_named("#ffffff")) >= 2.0
-    }
-  }
-}
-
-fn straight_lines(paper: Paper) -> List<Shape> {
-  lines = paper.shapes.filter(shape => shape.points.size == 2)
-  expect not lines.is_empty()
-  lines
-}
-
 test "a puzzle sheet has all the rules, and an answer says how to read it" {
   piece = each_piece()
   expect last_words(puzzle_sheet_of(piece), "How to play") == rules_in_brief
@@ -354,11 +204,6 @@ test "the four palettes take turns, by the puzzle's number" {
   })
 
   expect Set.of(palettes[..4]).size == 4 and palettes[4] == palettes[0]
-}
-
-// A dab is the paint that's around a note's head.
-fn is_dab(shape: Shape, notes: [DrawnNote]) -> Bool {
-  shape.opacity < 1.0 and notes.any(note => shape.encloses(note.head))
 }
 
 // The clear paper that's asked for, in millimeters, above the top of each note's number.
@@ -431,65 +276,6 @@ test "all of a painting is between the heading's rule and the staff" {
 // The story's line of words ends 33.1 mm down.
 test "the example's painting is between its story and its staff" {
   expect_painting_between(example_sheet(), example_staff_frame, 33.5, example_staff_frame.top)
-}
-
-// Runs the test once for each breath of each puzzle.
-fn each_head_start() -> (Composition, HeadStart) {
-  piece = each_piece()
-  turn = each(0..piece.answer.size)
-  start = give(piece, word(ordinals, turn))
-  expect start.given.turn == turn
-  (piece, start)
-}
-
-test "a given breath's small horn shows its own route and way out, and no other hole" {
-  set_time_limit(120s)
-  (piece, start) = each_head_start()
-  (turn, breath) = (start.given.turn, piece.answer[start.given.turn])
-  paper = Paper(puzzle_sheet_of(piece, start)).within(panel(turn))
-  drawn = expect_horn(paper, piece.puzzle.horn, at => word(letters, at))
-  expect_route(paper, drawn, breath, turn, runs_to_wall: false)
-
-  holes: List<Int> = if breath.exit is :hole(hole) { [hole] } else { [] }
-  expect paper.ovals.map(ring => drawn.chamber_at(ring.center) else -1) == holes
-}
-
-// The middle, sides and corners of the room that a capital takes.
-fn points_of(letter: Label) -> List<Point> {
-  List.filled_by(9, i => {
-    letter.at.moved(F64(i % 3 - 1) * letter.extent.width / 2.0, F64(i / 3 - 1) * 0.37 * letter.size)
-  })
-}
-
-test "a given route and all of its horn's letters are clear in gray" {
-  set_time_limit(120s)
-  (piece, start) = each_head_start()
-  sheet = Paper(puzzle_sheet_of(piece, start))
-  paper = sheet.within(panel(start.given.turn))
-  white = color_named("#ffffff")
-
-  // It's the band's edges and its arrow that have to show, against the band and the bare paper.
-  [.., edge, band, arrow, barb] = paper.shapes else panic("no route")
-  expect edge.points == band.points and edge.width - band.width >= 0.5
-  expect edge.points[0].x - edge.width / 2.0 >= 10.0
-  for line in [edge, arrow, barb] {
-    for background in [color_named(band.stroke), white] {
-      expect contrast(color_named(line.stroke), background) >= 4.5
-    }
-  }
-
-  // Each letter is on top, and lies wholly on the band or wholly on bare paper.
-  for letter in paper.labels[1..] {
-    expect letter.size >= 2.47 and letter.layer > (sheet.shapes.find(barb) else panic("no barb"))
-    [under] = Set.of(points_of(letter).map(point => {
-      paper.shapes.filter_map(shape => shape.color_at(point)).last() else "#ffffff"
-    })).keys() else panic("a line runs through a letter")
-
-    expect contrast(color_named(letter.color), color_named(under)) >= 7.0
-    for ring in paper.ovals {
-      expect points_of(letter).all(p => (p.distance_to(ring.center) - ring.across).abs() > 0.1)
-    }
-  }
 }
 
 // The lines of the SVG that put a mark anywhere but in this frame.
