@@ -14,7 +14,7 @@ import ./notation { ordinal, write_settled }
 import ./pen { Frame, Point, page, polyline, soft_ink, stroke, write }
 import ./rules { Breath, Puzzle, melt }
 import ./solver { solve }
-import ./staff { draw_solo, note_place }
+import ./staff { draw_painted_solo, draw_solo }
 import ./watercolor
 
 pub const title = "Solo for Melting Trumpet"
@@ -89,7 +89,7 @@ fn answer_sheet(caption: Str, puzzle: Puzzle, answer: [Breath], seed: Int) -> Te
   page("{title}, answer to {caption}", [
     heading("Answer to {caption}"),
     painting(puzzle.horn, answer, seed, horn_frame),
-    painted_solo(puzzle.notes, pigments, staff_frame),
+    draw_painted_solo(puzzle.notes, pigments, staff_frame),
     exact_routes(puzzle, answer, pigments, List.filled_by(answer.size, turn => panel(turn))),
     closing_words("How to read the answer", how_to_read),
   ])
@@ -110,7 +110,7 @@ pub fn example_sheet() -> Text {
     paragraph(example.story, Point(left, 31.0), 3.5),
     draw_whole_horn(puzzle.horn, puzzle.thickness, half),
     painting(puzzle.horn, answer, seed, Frame { ..half, left: left + 97.0 }),
-    painted_solo(puzzle.notes, pigments, Frame { ..staff_frame, top: 88.0 }),
+    draw_painted_solo(puzzle.notes, pigments, Frame { ..staff_frame, top: 88.0 }),
     section("How to play", rules_in_brief, 124.0),
     section("Working it out", example.reasoning, 174.0),
     exact_routes(puzzle, answer, pigments, frames),
@@ -123,14 +123,6 @@ fn section(label: Str, lines: [Text], top: F64) -> Html {
     write(label, Point(left, top), :number, 3.8, :start),
     paragraph(lines, Point(left, top + 7.0), 3.5),
   ])
-}
-
-fn painted_solo(notes: [Size], pigments: [Color], frame: Frame) -> Html {
-  dabs = List.filled_by(
-    notes.size,
-    turn => watercolor.dab(note_place(notes, turn, frame), pigments[turn]),
-  )
-  Html.join(dabs + [draw_solo(notes, frame)])
 }
 
 fn exact_routes(puzzle: Puzzle, answer: [Breath], pigments: [Color], frames: [Frame]) -> Html {

@@ -1,7 +1,9 @@
 // Writes a solo on a treble staff. Each chamber that a breath crosses lowers it by one step.
+import colors { Color }
 import markup
 import ./notation { ordinal }
 import ./pen { Frame, Point, ink, mm, polyline, soft_ink, stroke, write }
+import ./watercolor
 
 const space = 2.3  // between two lines of the staff
 
@@ -20,7 +22,7 @@ pub proof fn lower_notes_travel_farther(a: Size, b: Size) {
 const clef = "M.15,.55C-.5,.3 -.45,-.75 .3,-.8C1.25,-.8 1.35,.95 .1,1C-1.3,1 -1.6,-.5 -.6,-1.4C.1,-2.05 .9,-2.7 .75,-3.7C.7,-4.1 .55,-4.3 .4,-4.4C-.2,-3.9 -.35,-3.2 -.2,-2.4L.55,1.7C.7,2.6 -.5,2.8 -.65,2.1a.17,.17 0 1 1 .1,.15"
 
 // Where a note's head is.
-pub fn note_place(notes: [Size], turn: Int, frame: Frame) -> Point {
+fn note_place(notes: [Size], turn: Int, frame: Frame) -> Point {
   gap = (frame.width - 20.0) / F64(notes.size)
   Point(
     frame.left + 18.0 + gap * (F64(turn) + 0.5),
@@ -50,6 +52,15 @@ pub fn draw_solo(notes: [Size], frame: Frame) -> Html {
   }
 
   Html.join(parts)
+}
+
+// On an answer, each note has a dab of its breath's color behind it.
+pub fn draw_painted_solo(notes: [Size], pigments: [Color], frame: Frame) -> Html {
+  dabs = List.filled_by(
+    notes.size,
+    turn => watercolor.dab(note_place(notes, turn, frame), pigments[turn]),
+  )
+  Html.join(dabs + [draw_solo(notes, frame)])
 }
 
 // The last note is held, so it has an open head.
