@@ -1,11 +1,21 @@
+// Tests each page as a whole: what's on it, what it gives away, and whether its lettering can be
+// read. Its parts are tested beside their modules: horn_art, staff, watercolor and captions.
 import /test/printed { printed }
 import ./head_start { give }
-import ./helpers { comb, each_piece, marked, piece_of, puzzle_of, solo, stub }
+import ./helpers { comb, each_piece, piece_of, puzzle_of, solo, stub }
 import ./molds { molds_for }
 import ./paper { Paper }
-import ./replies
 import ./sheet_helpers { color_named, contrast, each_head_start, ordinals, word }
-import ./solver { Grade, solve }
+import ./solver { Grade }
+
+// The other tests take a unit of the drawing for a millimeter, and the paper for white.
+test "every kind of sheet is a whole page of white A4" {
+  piece = each_piece()
+  lines = each(puzzle_sheet_of(piece), answer_sheet_of(piece), example_sheet()).lines()
+  expect lines[0].contains(`width="210mm" height="297mm" viewBox="0 0 210 297"`)
+  expect lines.filter(line => line.contains("<rect"))
+    == [`<rect width="210" height="297" fill="#ffffff"/>`]
+}
 
 // The words that are written in this size of type, in order.
 fn lettered(svg: Str, size: Str) -> List<Text> {
@@ -39,10 +49,50 @@ test "the example sheet has the rules, the reasoning and the answer" {
   expect sheet.contains("2nd: AB to hole C")
 }
 
-test "a puzzle's caption has its number, its grade and its horn's name" {
+fn last_words(svg: Str, heading: Str) -> List<Text> {
+  words = Paper(svg).labels.map(label => label.words)
+  at = words.find_where(line => line == heading) else panic("no such heading")
+  words[at + 1..]
+}
+
+test "a puzzle sheet has all the rules, and an answer says how to read it" {
   piece = each_piece()
-  expect Paper(puzzle_sheet_of(piece)).labels[1].words
-    == "No. {piece.number} · {piece.grade} · {piece.horn_name}"
+  expect last_words(puzzle_sheet_of(piece), "How to play") == rules_in_brief
+  expect last_words(answer_sheet_of(piece), "How to read the answer") == how_to_read
+}
+
+test "a puzzle sheet is the same whatever the answer and the steps are" {
+  piece = each_piece()
+  expect puzzle_sheet_of(Composition { ..piece, answer: [], steps: [] }) == puzzle_sheet_of(piece)
+}
+
+test "a sheet with a given breath is the same whatever the other breaths and the steps are" {
+  set_time_limit(120s)
+  (piece, start) = each_head_start()
+  expect puzzle_sheet_of(Composition { ..piece, answer: [], steps: [] }, start)
+    == puzzle_sheet_of(piece, start)
+}
+
+// The lines of the SVG that put a mark anywhere but in this frame.
+fn lines_outside(svg: Str, frame: Frame) -> List<Text> {
+  svg.lines()
+    .filter(line => {
+      marks = Paper(line)
+      marks == Paper {} or marks.within(frame) != marks
+    })
+    .map(line => "{line}")
+}
+
+test "a given breath changes just the caption and its own small horn" {
+  set_time_limit(120s)
+  (piece, start) = each_head_start()
+  caption = "No. {piece.number} · {piece.grade} · {piece.horn_name}"
+  grade_left = if start.grade == piece.grade { "" } else { "{start.grade} with the " }
+  ending = " · {grade_left}{word(ordinals, start.given.turn)} breath given"
+  sheet = puzzle_sheet_of(piece, start)
+  expect Paper(sheet).labels[1].words == caption + ending
+  expect lines_outside(sheet.replace(ending, ""), panel(start.given.turn))
+    == lines_outside(puzzle_sheet_of(piece), panel(start.given.turn))
 }
 
 // Each number's color is set against what's really under it on the sheet.
@@ -88,67 +138,6 @@ test "no line of words on the example runs into another or off the page" {
   expect_room_for_words(example_sheet())
 }
 
-test "the first rule fits on a puzzle sheet, in a wide font" {
-  sheet = Paper(puzzle_sheet("No. 1", puzzle_of(stub, [3, 2, 2, 1], [4, 3, 1])))
-  [rule] = sheet.labels.filter(label => label.words == rules_in_brief[0]) else panic("not one")
-  expect rule.is_within_margins()
-}
-
-// The other tests take a unit of the drawing for a millimeter, and the paper for white.
-test "every kind of sheet is a whole page of white A4" {
-  piece = each_piece()
-  lines = each(puzzle_sheet_of(piece), answer_sheet_of(piece), example_sheet()).lines()
-  expect lines[0].contains(`width="210mm" height="297mm" viewBox="0 0 210 297"`)
-  expect lines.filter(line => line.contains("<rect"))
-    == [`<rect width="210" height="297" fill="#ffffff"/>`]
-}
-
-test "a puzzle sheet has all the rules, and an answer says how to read it" {
-  piece = each_piece()
-  expect last_words(puzzle_sheet_of(piece), "How to play") == rules_in_brief
-  expect last_words(answer_sheet_of(piece), "How to read the answer") == how_to_read
-}
-
-fn last_words(svg: Str, heading: Str) -> List<Text> {
-  words = Paper(svg).labels.map(label => label.words)
-  at = words.find_where(line => line == heading) else panic("no such heading")
-  words[at + 1..]
-}
-
-test "a puzzle sheet is the same whatever the answer and the steps are" {
-  piece = each_piece()
-  expect puzzle_sheet_of(Composition { ..piece, answer: [], steps: [] }) == puzzle_sheet_of(piece)
-}
-
-// The lines of the SVG that put a mark anywhere but in this frame.
-fn lines_outside(svg: Str, frame: Frame) -> List<Text> {
-  svg.lines()
-    .filter(line => {
-      marks = Paper(line)
-      marks == Paper {} or marks.within(frame) != marks
-    })
-    .map(line => "{line}")
-}
-
-test "a given breath changes just the caption and its own small horn" {
-  set_time_limit(120s)
-  (piece, start) = each_head_start()
-  caption = "No. {piece.number} · {piece.grade} · {piece.horn_name}"
-  grade_left = if start.grade == piece.grade { "" } else { "{start.grade} with the " }
-  ending = " · {grade_left}{word(ordinals, start.given.turn)} breath given"
-  sheet = puzzle_sheet_of(piece, start)
-  expect Paper(sheet).labels[1].words == caption + ending
-  expect lines_outside(sheet.replace(ending, ""), panel(start.given.turn))
-    == lines_outside(puzzle_sheet_of(piece), panel(start.given.turn))
-}
-
-test "a sheet with a given breath is the same whatever the other breaths and the steps are" {
-  set_time_limit(120s)
-  (piece, start) = each_head_start()
-  expect puzzle_sheet_of(Composition { ..piece, answer: [], steps: [] }, start)
-    == puzzle_sheet_of(piece, start)
-}
-
 // The 1st breath has the longest route, or close to it.
 test "there's room for a given breath's label and caption, whatever the puzzle's number" {
   piece = Composition { ..each_piece(), number: Int.max_value() }
@@ -170,31 +159,8 @@ test "the longest captions are clear of the title and of all else, on any horn" 
   expect_room_for_words(sheet)
 }
 
-test "a caption says which grade is left, where the given breath leaves an easier puzzle" {
-  (grade, name, caption) = each(
-    (Grade.hard, "5th", "No. 7 · hard · Trumpet · easy with the 5th breath given"),
-    (Grade.hard, "6th", "No. 7 · hard · Trumpet · medium with the 6th breath given"),
-    (Grade.hard, "3rd", "No. 7 · hard · Trumpet · 3rd breath given"),
-    (Grade.medium, "4th", "No. 7 · medium · Ram's horn · easy with the 4th breath given"),
-    (Grade.medium, "3rd", "No. 7 · medium · Ram's horn · 3rd breath given"),
-  )
-  piece = piece_of(printed(grade, 7))
-  start = give(piece, name)
-  expect Paper(puzzle_sheet_of(piece, start)).labels[1].words == caption
-  expect replies.walkthrough(piece, start).lines()[0] == caption
-}
-
-test "a caption's last grade is the easiest that finishes the puzzle from what's on its sheet" {
-  set_time_limit(120s)
-  (piece, start) = each_head_start()
-  caption = Paper(puzzle_sheet_of(piece, start)).labels[1].words
-  grades = caption.words().filter_map(name => Grade.from_name(name))
-  mark = marked(piece.puzzle, write_settled(start.given.turn, piece.answer[start.given.turn]))
-  needed = Grade.all.first_where(limit => solve(piece.puzzle, limit, mark).answer == piece.answer)
-  expect grades.first() == piece.grade and grades.last() == needed
-
-  // The steps have the same caption, and the hardest of them is marked with that grade.
-  text = replies.walkthrough(piece, start)
-  expect text.lines()[0] == caption
-  expect (Grade.all.last_where(grade => text.contains(". ({grade}) ")) else :easy) == needed
+test "the first rule fits on a puzzle sheet, in a wide font" {
+  sheet = Paper(puzzle_sheet("No. 1", puzzle_of(stub, [3, 2, 2, 1], [4, 3, 1])))
+  [rule] = sheet.labels.filter(label => label.words == rules_in_brief[0]) else panic("not one")
+  expect rule.is_within_margins()
 }
