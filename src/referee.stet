@@ -18,9 +18,7 @@ pub fn needs_no_guess(puzzle: Puzzle, steps: [Step], limit: Grade, premises: [St
   claim if result { works_out(puzzle, steps, limit, premises) }
 
   var known = copy premises
-  for at, step in steps {
-    invariant known == premises + steps[..at]
-
+  for step in steps {
     if not is_allowed(step, limit) or not is_sound(puzzle, known, step) { return false }
     known.push(step)
   }
